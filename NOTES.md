@@ -1,0 +1,16 @@
+# Notes
+
+## Open questions
+- **How rare is too rare?** The spec gives no number. We take it to be fewer than one figure in eight, or fewer than four figures.
+- **May two figures be closer than the chosen number of differences?** We say no, apart from the twins, so that the number sets how hard the page is.
+- **Which impostors are "the closest"?** We take them to be all the near matches of the twins.
+- **Does a page always have forty figures?** Forty is the default, and 12 to 120 are allowed. A smaller crowd can't keep every part common, and in a larger one the details get too small to see on A4.
+- **How many differences still make a near match?** We allow 1 to 5. Past that, unrelated black-and-white figures are often as close as the near matches.
+
+## Rules that must always hold
+1. Exactly one pair of figures looks the same.
+2. A detail that's covered on either of two figures never counts as a difference between them, and I can see every difference that does count.
+3. Every other figure has a near match at exactly the number of differences that I chose, and none closer.
+4. No part is so rare that it gives the pair away.
+5. On a black-and-white page, no difference depends on color.
+6. The key circles the real twins, and says truly what spoils each of the closest impostors.
