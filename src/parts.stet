@@ -1,29 +1,31 @@
 // The catalog of everything that a gift bearer can wear or carry, and of what covers what.
 
 // A way in which two figures can differ. A figure has one part for each feature.
-pub table Feature | is_color: Bool {
-  hat             | false
-  badge           | false
-  earrings        | false
-  glasses         | false
-  eyes            | false
-  mouth           | false
-  scarf           | false
-  knit            | false
-  parcel          | false
-  paper           | false
-  ribbon          | false
-  topper          | false
-  fastening       | false
-  hem             | false
-  stockings       | false
-  shoes           | false
-  skin_color      | true
-  hat_color       | true
-  scarf_color     | true
-  coat_color      | true
-  paper_color     | true
-  ribbon_color    | true
+// `subtlety` is how easy a change is to miss, and so how often near matches are made to differ
+// there.
+pub table Feature | is_color: Bool | subtlety: Size {
+  hat             | false          | 1
+  badge           | false          | 4
+  earrings        | false          | 4
+  glasses         | false          | 2
+  eyes            | false          | 4
+  mouth           | false          | 4
+  scarf           | false          | 2
+  knit            | false          | 4
+  parcel          | false          | 1
+  paper           | false          | 2
+  ribbon          | false          | 4
+  topper          | false          | 4
+  fastening       | false          | 4
+  hem             | false          | 4
+  stockings       | false          | 4
+  shoes           | false          | 4
+  skin_color      | true           | 0
+  hat_color       | true           | 1
+  scarf_color     | true           | 1
+  coat_color      | true           | 1
+  paper_color     | true           | 1
+  ribbon_color    | true           | 2
 }
 
 pub const feature_count = Feature.all.size

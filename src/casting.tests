@@ -1,0 +1,46 @@
+import ./figures { Mode, differences }
+
+test "any recipe makes a puzzle" (recipe: Recipe) { expect make_puzzle(recipe).recipe == recipe }
+
+test "the tightest recipes are met long before the search gives up" {
+  recipe = Recipe {
+    seed: 1,
+    size: each(12, 13, 15, 19, 30, 33, 40, 41, 49, 120),
+    differences: each(1, 5),
+    mode: each(Mode.all),
+  }
+
+  expect any attempt in 0..tries_per_crowd / 20 { try_crowd(recipe, attempt) is not none }
+}
+
+test "a seed repeats its puzzle, and another seed doesn't" {
+  crowd = make_puzzle(Recipe { seed: 7 }).crowd
+  expect make_puzzle(Recipe { seed: 7 }).crowd == crowd
+  expect make_puzzle(Recipe { seed: 8 }).crowd != crowd
+}
+
+// Adds up how many figures show each of this one's parts.
+fn commonness(puzzle: Puzzle, look: Look) -> Int {
+  look.parts().sum(part => puzzle.crowd.count(other => other.shows(part)))
+}
+
+test "over many pages, the twins' parts and places are ordinary" {
+  var rarer_figures = 0, places = Set<Int>()
+  for seed in 0..100 {
+    puzzle = make_puzzle(Recipe { seed: u64(seed) })
+    twins = commonness(puzzle, puzzle.crowd[puzzle.twins.0])
+    rarer_figures += puzzle.crowd.count(look => commonness(puzzle, look) < twins)
+    places.extend([puzzle.twins.0, puzzle.twins.1])
+  }
+
+  // About half of the 38 others should have rarer parts.
+  expect 15 <= rarer_figures / 100 <= 23
+  expect places.size >= 38
+}
+
+test "an impostor isn't made by changing someone's skin" {
+  puzzle = make_puzzle(Recipe { seed: u64(each(0..20)), differences: 3 })
+  for place in puzzle.impostors() {
+    expect not differences(puzzle.crowd[puzzle.twins.0], puzzle.crowd[place]).has(:skin_color)
+  }
+}
