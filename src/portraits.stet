@@ -22,11 +22,7 @@ fn Outfit.drawing(self, feature: Feature, dye: Color? = none) -> List<Shape> {
 }
 
 fn Outfit.draw(self, mode: Mode) -> List<Shape> {
-  layers = @body() + @head() + @gift()
-  match mode {
-    :color => layers
-    :black_and_white => layers.map(shape => bleached(shape))
-  }
+  shapes.for_mode(@body() + @head() + @gift(), mode)
 }
 
 fn Outfit.body(self) -> List<Shape> {
@@ -55,8 +51,4 @@ fn Outfit.gift(self) -> List<Shape> {
   wrapping = @drawing(:paper) + @drawing(:ribbon, @dye(:ribbon_color) else :ink)
   box = @drawing(:parcel, @dye(:paper_color)).flat_map(piece => piece.printed_with(wrapping))
   box + @drawing(:topper, @dye(:ribbon_color)) + art.mittens(parcel)
-}
-
-fn bleached(shape: Shape) -> Shape {
-  if shape.fill is none or shape.fill == :ink { shape } else { Shape { ..shape, fill: :white } }
 }

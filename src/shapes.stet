@@ -1,5 +1,6 @@
 // Flat, outlined shapes, and how they're written as SVG.
 import markup
+import ./figures { Mode }
 
 pub table Color | hex: Str {
   ink           | "#000000"
@@ -52,6 +53,14 @@ pub fn Shape.printed_with(self, pattern: [Shape]) -> List<Shape> {
   for mark in pattern { layers.push(Shape { ..mark, within: @outline }) }
   layers.push(Shape { ..self, fill: none })
   layers
+}
+
+// In black and white, every fill but ink turns white.
+pub fn for_mode(drawing: [Shape], mode: Mode) -> List<Shape> {
+  drawing.map(shape => {
+    keeps_fill = mode is :color or shape.fill is none | some(:ink)
+    if keeps_fill { shape } else { Shape { ..shape, fill: :white } }
+  })
 }
 
 // Writes the shapes of one SVG file, and remembers the clipping paths that they refer to.

@@ -1,0 +1,21 @@
+// Reads back what a sheet shows.
+
+// A figure as it's written on a sheet.
+pub data Printed { drawing: Text, caption: Text }
+
+pub fn figures_on(sheet: Str) -> List<Printed> {
+  sheet.split_text("<g class='figure'").list()[1..].map(group => {
+    lines = group.lines()
+    Printed { drawing: lines[1], caption: between(lines[2], ">", "</text>") }
+  })
+}
+
+pub fn between(text: Str, start: Str, end: Str) -> Text {
+  rest = text.cut_text(start).1 else panic("the start is missing")
+  rest.cut_text(end).0
+}
+
+pub fn is_black_and_white(sheet: Str) -> Bool {
+  others = sheet.replace("#000000", "").replace("#ffffff", "").replace("#clip", "")
+  not others.contains("#") and not others.contains("opacity")
+}

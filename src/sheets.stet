@@ -1,0 +1,94 @@
+// An A4 sheet with a crowd on it, and the puzzle page. Four units are a millimeter.
+import markup
+import ./art
+import ./figures { Mode }
+import ./layout { Area, Layout }
+import ./portraits { portrait }
+import ./puzzles { Puzzle, Recipe }
+import ./shapes { Color, Pen, Shape, line, patch }
+
+// What's left between the heading and the footer.
+pub const body = Area { left: 40, top: 134, width: 760, height: 1000 }
+
+pub fn puzzle_page(puzzle: Puzzle) -> Text {
+  mode = puzzle.recipe.mode
+  places = layout.arrange(puzzle.recipe.size, body)
+  var pen = Pen.new(), content: List<Html> = [snow(places, body, mode)]
+  for place, look in puzzle.crowd {
+    figure = pen.draw(portrait(look, mode))
+    content.push(placed(places, place, figure, caption: "{number(place)}"))
+  }
+
+  task = "Only two of these {puzzle.recipe.size} gift bearers are exactly alike. Can you find them?"
+  sheet(puzzle.recipe, "Find the Twins", task, content, pen)
+}
+
+// What a reader calls the figure at this place in the crowd.
+pub fn number(place: Int) -> Int { place + 1 }
+
+// Moves a drawing from a figure's own units to that figure's place on the sheet.
+pub fn placed(places: Layout, place: Int, drawing: Html, caption: Str) -> Html {
+  (x, y) = places.corners[place]
+  """
+    <g class='figure' transform='translate({x} {y}) scale({places.scale})'>
+    {drawing}
+    <text x='{art.width / 2}' y='{art.height + 14}' font-size='14'>{caption}</text></g>
+
+    """
+}
+
+// A sky with a bank of snow for each row to stand on. Line art is clearer with nothing behind it.
+pub fn snow(places: Layout, area: Area, mode: Mode) -> Html {
+  if mode is :black_and_white { return "" }
+
+  depth = F64(art.height - 22) * places.scale
+  wave = area.width / 8
+  drifts = "q{-wave / 2} -9 {-wave} 0" + " t{-wave} 0".repeat(7)
+  var skies = List<Html>()
+  for top in places.row_tops {
+    edge = "M{area.left} {top + 8} q0 -12 12 -12 h{area.width - 24} q12 0 12 12"
+    skies.push("<path d='{edge} v{(depth - 8.0).round()} {drifts} Z' fill='#e3f2fb'/>\n")
+  }
+
+  "{skies}"
+}
+
+// `pen` has to be the one that drew `content`.
+pub fn sheet(recipe: Recipe, title: Str, subtitle: Str, content: [Html], take pen: Pen) -> Text {
+  flags = pen.draw(shapes.for_mode(bunting(), recipe.mode))
+  document: Html = """
+    <svg xmlns='http://www.w3.org/2000/svg' width='210mm' height='297mm' viewBox='0 0 840 1188'
+      font-family='Georgia, Times New Roman, serif' text-anchor='middle'>
+    <title>{title}</title>
+    <rect width='840' height='1188' fill='#ffffff'/>
+    {flags}<g transform='matrix(-1 0 0 1 840 0)'>{flags}</g>
+    <text x='420' y='80' font-size='46' font-weight='bold'>{title}</text>
+    <text x='420' y='114' font-size='18'>{subtitle}</text>
+    {content}
+    <text x='420' y='1154' font-size='11'>{describe(recipe)}</text>
+    {pen.definitions()}
+    </svg>
+
+    """
+  document.xml()
+}
+
+// Gives all that's needed to make the puzzle again.
+fn describe(recipe: Recipe) -> Text {
+  differences = recipe.differences.with_noun("difference", "differences")
+  mode = recipe.mode.name.replace("_", " ")
+  "Puzzle {recipe.seed} · {recipe.size} figures · near matches have {differences} · {mode}"
+}
+
+fn bunting() -> List<Shape> {
+  colors = [Color.red, :gold, :green, :blue, :pink, :gold]
+  heights = [42, 50, 55, 57, 55, 50, 42]
+  var drawing: List<Shape> = [line("M40 40 L46 42 M214 42 L220 40")]
+  for at, color in colors {
+    (x, left, right) = (46 + 28 * at, heights[at], heights[at + 1])
+    tip = "{x + 14 + left - right} {(left + right) / 2 + 28}"
+    drawing.push(patch(color, "M{x} {left} L{x + 28} {right} L{tip} Z"))
+  }
+
+  drawing
+}

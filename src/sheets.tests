@@ -1,0 +1,24 @@
+import ./casting { make_puzzle }
+import ./reading { figures_on, is_black_and_white }
+
+test "the page numbers every figure, and draws only the twins alike" {
+  recipe = Recipe { seed: 3, size: each(12, 40, 57), differences: each(1, 4), mode: each(Mode.all) }
+  puzzle = make_puzzle(recipe)
+  printed = figures_on(puzzle_page(puzzle))
+  expect printed.size == recipe.size
+  for j, figure in printed {
+    expect figure.caption == "{j + 1}"
+    for i in 0..j {
+      expect (printed[i].drawing == figure.drawing) == ((i, j) == puzzle.twins)
+    }
+  }
+}
+
+test "a black-and-white page has no color, and no gray" {
+  mode = each(Mode.all)
+  page = puzzle_page(make_puzzle(Recipe { seed: u64(each(0..5)), mode }))
+  expect is_black_and_white(page) == (mode is :black_and_white)
+}
+
+expect describe(Recipe { seed: 9, differences: 2, mode: :black_and_white })
+  == "Puzzle 9 · 40 figures · near matches have 2 differences · black and white"
