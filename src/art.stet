@@ -1,5 +1,5 @@
 // The drawing of each part, in its place on a figure that's 100 units wide and 212 high.
-import ./parts { Part }
+import ./parts { Feature, Part }
 import ./shapes { Color, Shape, circle, line, oval, patch }
 
 pub const width = 100
@@ -185,6 +185,30 @@ pub table dye_of(part: Part) -> Color? {
   :green_paper                         => :mint
   :purple_paper                        => :lilac
   else                                 => none
+}
+
+// An oval on the figure's center line, which the key can draw a ring along.
+pub data Spot { y: Int, x_radius: Int, y_radius: Int }
+
+pub const whole_figure = Spot { y: 114, x_radius: 60, y_radius: 126 }
+
+pub table spot(feature: Feature) -> Spot {
+  :hat or :hat_color                => Spot { y: 40, x_radius: 48, y_radius: 45 }
+  :badge                            => Spot { y: 26, x_radius: 19, y_radius: 15 }
+  :earrings                         => Spot { y: 69, x_radius: 42, y_radius: 15 }
+  :glasses or :eyes                 => Spot { y: 56, x_radius: 29, y_radius: 14 }
+  :mouth                            => Spot { y: 74, x_radius: 21, y_radius: 11 }
+  :skin_color                       => Spot { y: 62, x_radius: 34, y_radius: 26 }
+  :scarf or :knit or :scarf_color   => Spot { y: 85, x_radius: 53, y_radius: 22 }
+  :topper                           => Spot { y: 108, x_radius: 25, y_radius: 15 }
+  :parcel                           => Spot { y: 136, x_radius: 42, y_radius: 35 }
+  :paper or :ribbon or :paper_color => Spot { y: 132, x_radius: 38, y_radius: 28 }
+  :ribbon_color                     => Spot { y: 126, x_radius: 34, y_radius: 32 }
+  :fastening                        => Spot { y: 155, x_radius: 22, y_radius: 13 }
+  :hem                              => Spot { y: 174, x_radius: 45, y_radius: 15 }
+  :coat_color                       => Spot { y: 134, x_radius: 50, y_radius: 52 }
+  :stockings                        => Spot { y: 188, x_radius: 27, y_radius: 16 }
+  :shoes                            => Spot { y: 203, x_radius: 44, y_radius: 16 }
 }
 
 pub fn legs() -> List<Shape> {

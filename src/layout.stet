@@ -5,7 +5,7 @@ import ./puzzles { CrowdSize }
 
 // A figure, with a gap on either side and its number below.
 const cell_width = art.width + 4
-pub const cell_height = art.height + 22
+const cell_height = art.height + 22
 
 pub data Area { left: Int, top: Int, width: Int, height: Int }
 
@@ -13,6 +13,12 @@ pub data Layout {
   scale: F64,
   row_tops: List<Int>,
   corners: List<(Int, Int)>,  // The top left of each figure, in reading order.
+}
+
+// Returns the SVG transform from a figure's own units to its place.
+pub fn Layout.transform(self, place: Int) -> Text {
+  (x, y) = @corners[place]
+  "translate({x} {y}) scale({@scale})"
 }
 
 pub fn arrange(size: CrowdSize, area: Area) -> Layout {

@@ -1,12 +1,16 @@
 // Reads back what a sheet shows.
 
 // A figure as it's written on a sheet.
-pub data Printed { drawing: Text, caption: Text }
+pub data Printed { transform: Text, drawing: Text, caption: Text }
 
 pub fn figures_on(sheet: Str) -> List<Printed> {
   sheet.split_text("<g class='figure'").list()[1..].map(group => {
     lines = group.lines()
-    Printed { drawing: lines[1], caption: between(lines[2], ">", "</text>") }
+    Printed {
+      transform: between(lines[0], "'", "'"),
+      drawing: lines[1],
+      caption: between(lines[2], ">", "</text>"),
+    }
   })
 }
 
@@ -17,5 +21,5 @@ pub fn between(text: Str, start: Str, end: Str) -> Text {
 
 pub fn is_black_and_white(sheet: Str) -> Bool {
   others = sheet.replace("#000000", "").replace("#ffffff", "").replace("#clip", "")
-  not others.contains("#") and not others.contains("opacity")
+  not others.contains("#")
 }

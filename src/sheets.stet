@@ -9,6 +9,7 @@ import ./shapes { Color, Pen, Shape, line, patch }
 
 // What's left between the heading and the footer.
 pub const body = Area { left: 40, top: 134, width: 760, height: 1000 }
+pub const middle = body.left + body.width / 2
 
 pub fn puzzle_page(puzzle: Puzzle) -> Text {
   mode = puzzle.recipe.mode
@@ -16,7 +17,7 @@ pub fn puzzle_page(puzzle: Puzzle) -> Text {
   var pen = Pen.new(), content: List<Html> = [snow(places, body, mode)]
   for place, look in puzzle.crowd {
     figure = pen.draw(portrait(look, mode))
-    content.push(placed(places, place, figure, caption: "{number(place)}"))
+    content.push(numbered(figure, places, place))
   }
 
   task = "Only two of these {puzzle.recipe.size} gift bearers are exactly alike. Can you find them?"
@@ -26,19 +27,18 @@ pub fn puzzle_page(puzzle: Puzzle) -> Text {
 // What a reader calls the figure at this place in the crowd.
 pub fn number(place: Int) -> Int { place + 1 }
 
-// Moves a drawing from a figure's own units to that figure's place on the sheet.
-pub fn placed(places: Layout, place: Int, drawing: Html, caption: Str) -> Html {
-  (x, y) = places.corners[place]
+// Puts a figure in its place on the sheet, with its number below.
+pub fn numbered(figure: Html, places: Layout, place: Int) -> Html {
   """
-    <g class='figure' transform='translate({x} {y}) scale({places.scale})'>
-    {drawing}
-    <text x='{art.width / 2}' y='{art.height + 14}' font-size='14'>{caption}</text></g>
+    <g class='figure' transform='{places.transform(place)}'>
+    {figure}
+    <text x='{art.width / 2}' y='{art.height + 14}' font-size='14'>{number(place)}</text></g>
 
     """
 }
 
 // A sky with a bank of snow for each row to stand on. Line art is clearer with nothing behind it.
-pub fn snow(places: Layout, area: Area, mode: Mode) -> Html {
+fn snow(places: Layout, area: Area, mode: Mode) -> Html {
   if mode is :black_and_white { return "" }
 
   depth = F64(art.height - 22) * places.scale
@@ -62,10 +62,10 @@ pub fn sheet(recipe: Recipe, title: Str, subtitle: Str, content: [Html], take pe
     <title>{title}</title>
     <rect width='840' height='1188' fill='#ffffff'/>
     {flags}<g transform='matrix(-1 0 0 1 840 0)'>{flags}</g>
-    <text x='420' y='80' font-size='46' font-weight='bold'>{title}</text>
-    <text x='420' y='114' font-size='18'>{subtitle}</text>
+    <text x='{middle}' y='80' font-size='46' font-weight='bold'>{title}</text>
+    <text x='{middle}' y='114' font-size='18'>{subtitle}</text>
     {content}
-    <text x='420' y='1154' font-size='11'>{describe(recipe)}</text>
+    <text x='{middle}' y='1154' font-size='11'>{describe(recipe)}</text>
     {pen.definitions()}
     </svg>
 

@@ -18,6 +18,7 @@ test "a black-and-white page has no color, and no gray" {
   mode = each(Mode.all)
   page = puzzle_page(make_puzzle(Recipe { seed: u64(each(0..5)), mode }))
   expect is_black_and_white(page) == (mode is :black_and_white)
+  expect not page.contains("opacity")
 }
 
 expect describe(Recipe { seed: 9, differences: 2, mode: :black_and_white })

@@ -1,0 +1,126 @@
+// The key: the same crowd, with the twins circled and each impostor's mistakes ringed and named.
+import markup
+import ./art
+import ./figures { Look, Mode, differences }
+import ./layout
+import ./parts { Feature, Part }
+import ./portraits { portrait }
+import ./puzzles { Puzzle }
+import ./shapes { Color, Pen }
+import ./sheets { body, middle, number }
+
+// An impostor has one part where the twins have another.
+data Spoiler { has: Part, instead_of: Part }
+
+fn spoilers(impostor: Look, twin: Look) -> List<Spoiler> {
+  // Each one names two different parts that can be seen in the same place, and none is left out.
+  claim every spoiler in result {
+    spoiler.has != spoiler.instead_of and any feature: Feature {
+      impostor.part(feature) == spoiler.has and twin.part(feature) == spoiler.instead_of
+    }
+  }
+
+  claim result.size == figures.distance(impostor, twin)
+
+  differences(impostor, twin).map(feature => Spoiler {
+    has: impostor.part(feature) else panic("a difference shows on both figures"),
+    instead_of: twin.part(feature) else panic("a difference shows on both figures"),
+  })
+}
+
+fn spoilers_at(puzzle: Puzzle, place: Int) -> List<Spoiler> {
+  spoilers(puzzle.crowd[place], puzzle.crowd[puzzle.twins.0])
+}
+
+const note_height = 46
+
+pub fn key_page(puzzle: Puzzle) -> Text {
+  (first, second) = puzzle.twins
+  impostors = puzzle.impostors()
+
+  // The crowd stands as it does on the puzzle page, and is shrunk to make room for the notes.
+  crowd_height = body.height - note_height * (impostors.size + 1)
+  scale = (F64(crowd_height) / F64(body.height)).to_fixed(3)
+  shrink = "translate({middle} {body.top}) scale({scale}) translate({-middle} {-body.top})"
+  var pen = Pen.new()
+  crowd: Html = "<g transform='{shrink}'>\n{marked_crowd(puzzle, edit pen)}</g>\n"
+
+  answer = "The twins are {number(first)} and {number(second)}."
+  content = [crowd, notes(puzzle, top: body.top + crowd_height)]
+  sheets.sheet(puzzle.recipe, "The Answer", answer, content, pen)
+}
+
+fn marked_crowd(puzzle: Puzzle, edit pen: Pen) -> Html {
+  mode = puzzle.recipe.mode
+  impostors = puzzle.impostors()
+  places = layout.arrange(puzzle.recipe.size, body)
+  var crowd = List<Html>(), marks = List<Html>()
+  for place, look in puzzle.crowd {
+    var figure = pen.draw(portrait(look, mode))
+    if place == puzzle.twins.0 or place == puzzle.twins.1 {
+      circle = ring(art.whole_figure, thickness: 7, mode)
+      marks.push("<g class='twin' transform='{places.transform(place)}'>{circle}</g>\n")
+    } else if impostors.has(place) {
+      spots = spoilers_at(puzzle, place).map(spoiler => art.spot(spoiler.has.feature))
+      rings = spots.map(spot => ring(spot, thickness: 3, mode))
+      marks.push("<g class='impostor' transform='{places.transform(place)}'>{rings}</g>\n")
+    } else {
+      figure = "<g opacity='0.25'>{figure}</g>"
+    }
+
+    crowd.push(sheets.numbered(figure, places, place))
+  }
+
+  "{crowd}{marks}"
+}
+
+// A white edge keeps the ring clear of the lines that it crosses.
+fn ring(spot: art.Spot, thickness: Int, mode: Mode) -> Html {
+  color: Color = match mode {
+    :color => :marker
+    :black_and_white => :ink
+  }
+
+  oval: Html = "<ellipse cx='{art.width / 2}' cy='{spot.y}' rx='{spot.x_radius}' ry='{spot.y_radius}' fill='none'/>"
+  edge: Html = "<g stroke='{Color.white.hex}' stroke-width='{thickness + 3}'>{oval}</g>"
+  "{edge}<g class='ring' stroke='{color.hex}' stroke-width='{thickness}'>{oval}</g>"
+}
+
+fn notes(puzzle: Puzzle, top: Int) -> Html {
+  // Long lists of parts need smaller letters to fit on a line.
+  font_size = if puzzle.recipe.differences <= 3 { 16 } else { 13 }
+  var lines = List<Html>()
+  for row, place in puzzle.impostors() {
+    (mistake, correction) = explain(place, spoilers_at(puzzle, place))
+    y = top + 12 + note_height * (row + 1)
+    lines.push("<text x='{middle}' y='{y}'>{mistake}</text>\n")
+    lines.push("<text x='{middle}' y='{y + 19}' font-style='italic'>{correction}</text>\n")
+  }
+
+  """
+    <text x='{middle}' y='{top + 28}' font-size='20' font-weight='bold'>The closest impostors</text>
+    <g font-size='{font_size}'>
+    {lines}</g>
+    """
+}
+
+// Returns one sentence, in two lines.
+fn explain(place: Int, found: [Spoiler]) -> (Text, Text) {
+  (
+    "Number {number(place)} has {in_words(found.map(spoiler => spoiler.has))},",
+    "but the twins have {in_words(found.map(spoiler => spoiler.instead_of))}.",
+  )
+}
+
+fn in_words(listed: [Part]) -> Text {
+  var words = ""
+  for at, part in listed {
+    if at > 0 {
+      words.add(if at == listed.size - 1 { " and " } else { ", " })
+    }
+
+    words.add(part.words)
+  }
+
+  words
+}
