@@ -1,8 +1,9 @@
 import cli
 import io
+import ./answer_key { key_page }
 import ./casting
-import ./puzzles { CrowdSize, Differences, Recipe }
-import ./sheets
+import ./puzzles { CrowdSize, Differences, Puzzle, Recipe }
+import ./sheets { puzzle_page }
 
 // Makes an SVG page of gift bearers, only two of whom are exactly alike.
 data Options {
@@ -10,13 +11,19 @@ data Options {
   figures: CrowdSize = 40,       // how many gift bearers there are
   differences: Differences = 1,  // how many details set a figure apart from its near match
   black_and_white: Bool,         // draw line art, in which no difference depends on color
+  out: cli.File?,                // save the page and its key in this folder, and print their names
+  key: Bool,                     // print the key in place of the page
 }
+  where not key or seed is not none, "--key needs the --seed that's at the foot of the page",
+    not key or out is none, "--out already saves the key, so leave out --key"
 
 Options is cli.Cli {
   seed as "-s --seed",
   figures as "-n --figures",
   differences as "-d --differences",
-  black_and_white as "-b --black-and-white"
+  black_and_white as "-b --black-and-white",
+  out as "-o --out FOLDER",
+  key as "-k --key"
 }
 
 // A number that the program picks is kept short, so that it's easy to copy from a printed page.
@@ -31,9 +38,25 @@ fn Options.recipe(self) -> Recipe {
   }
 }
 
+fn save(puzzle: Puzzle, folder: Path) {
+  page_file: Path = "{folder}/twins-{puzzle.recipe.seed}.svg"
+  key_file: Path = "{folder}/twins-{puzzle.recipe.seed}-key.svg"
+  io.make_folders(folder)
+
+  // In this order, a run that's cut short can't leave a page with no key, or with another's key.
+  io.remove(page_file)
+  io.save(key_file, key_page(puzzle))
+  io.save(page_file, puzzle_page(puzzle))
+  io.write_stdout("{page_file}\n{key_file}\n")
+}
+
 fn run(options: Options) {
   puzzle = casting.make_puzzle(options.recipe())
-  io.write_stdout(sheets.puzzle_page(puzzle))
+  if options.out is some(folder) {
+    save(puzzle, folder.path())
+  } else {
+    io.write_stdout(if options.key { key_page(puzzle) } else { puzzle_page(puzzle) })
+  }
 }
 
 fn main() -> u8 {

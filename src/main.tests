@@ -1,12 +1,14 @@
 // These tests run the real main on a simulated machine.
-import server/scenarios { CommandResult, run_command }
+import server/scenarios { CommandResult, read_file, run_command }
 import ./reading { between }
 
 fn with_tool(scene: fn()) {
   scenarios.run(main, autostart: false, files: [("taken", "a")], scene)
 }
 
-fn page_for(recipe: Recipe) -> Text { sheets.puzzle_page(casting.make_puzzle(recipe)) }
+fn page_for(recipe: Recipe) -> Text { puzzle_page(casting.make_puzzle(recipe)) }
+
+fn key_for(recipe: Recipe) -> Text { key_page(casting.make_puzzle(recipe)) }
 
 test "the options choose the page" with scenarios {
   with_tool(() => {
@@ -38,5 +40,43 @@ test "a number that's out of range is refused" with scenarios {
     refusal = run_command(arguments)
     expect refusal.exit_code == 2 and refusal.stdout == ""
     expect refusal.stderr.contains(arguments.cut(' ').0)
+  })
+}
+
+test "--key prints the key of a page that's named by its seed" with scenarios {
+  with_tool(() => {
+    expect run_command("--seed 7 --key") == CommandResult { stdout: key_for(Recipe { seed: 7 }) }
+    expect run_command("--key").exit_code == 2
+    expect run_command("--seed 7 --key --out book").exit_code == 2
+  })
+}
+
+test "--out saves a page with its key, and replaces an earlier pair" with scenarios {
+  with_tool(() => {
+    names = "book/twins-7.svg\nbook/twins-7-key.svg\n"
+    for size in [12, 13] {
+      expect run_command("-s 7 -n {size} --out book") == CommandResult { stdout: names }
+      expect read_file("book/twins-7.svg") == page_for(Recipe { seed: 7, size })
+      expect read_file("book/twins-7-key.svg") == key_for(Recipe { seed: 7, size })
+    }
+  })
+}
+
+test "a folder that can't be made is reported" with scenarios {
+  with_tool(() => {
+    refusal = run_command("-n 12 --out taken")
+    expect refusal.exit_code == 3 and refusal.stdout == "" and refusal.stderr.contains("taken")
+    expect read_file("taken") == "a"
+  })
+}
+
+test "whatever fails while saving, a page always has its own key" with scenarios {
+  with_tool(() => {
+    expect run_command("-s 7 -n 12 --out book").exit_code == 0
+    simulate(() => { _ = run_command("-s 7 -n 13 --out book") })
+    page = read_file("book/twins-7.svg") else return
+    key = read_file("book/twins-7-key.svg") else panic("the page has no key")
+    expect between(key, ">Puzzle ", "<") == between(page, ">Puzzle ", "<")
+    expect page.ends_with("</svg>\n") and key.ends_with("</svg>\n")
   })
 }
