@@ -4,7 +4,6 @@ import ./art
 import ./figures { Look, Mode, differences }
 import ./layout
 import ./parts { Feature, Part }
-import ./portraits { portrait }
 import ./puzzles { Puzzle }
 import ./shapes { Color, Pen }
 import ./sheets { body, middle, number }
@@ -54,36 +53,36 @@ fn marked_crowd(puzzle: Puzzle, edit pen: Pen) -> Html {
   mode = puzzle.recipe.mode
   impostors = puzzle.impostors()
   places = layout.arrange(puzzle.recipe.size, body)
-  var crowd = List<Html>(), marks = List<Html>()
-  for place, look in puzzle.crowd {
-    var figure = pen.draw(portrait(look, mode))
+  var crowd = List<Html>(), circles = List<Html>()
+  for place, drawing in sheets.draw_crowd(puzzle, edit pen) {
+    var figure = drawing
     if place == puzzle.twins.0 or place == puzzle.twins.1 {
-      circle = ring(art.whole_figure, thickness: 7, mode)
-      marks.push("<g class='twin' transform='{places.transform(place)}'>{circle}</g>\n")
+      circle = ring(art.whole_figure, thickness: 6, mode)
+      circles.push("<g class='twin' transform='{places.transform(place)}'>{circle}</g>\n")
     } else if impostors.has(place) {
-      spots = spoilers_at(puzzle, place).map(spoiler => art.spot(spoiler.has.feature))
-      rings = spots.map(spot => ring(spot, thickness: 3, mode))
-      marks.push("<g class='impostor' transform='{places.transform(place)}'>{rings}</g>\n")
+      figure = spotlight(figure, spoilers_at(puzzle, place), mode, edit pen)
     } else {
-      figure = "<g opacity='0.25'>{figure}</g>"
+      figure = "<g opacity='0.18'>{figure}</g>"
     }
 
     crowd.push(sheets.numbered(figure, places, place))
   }
 
-  "{crowd}{marks}"
+  // The circles go behind the crowd, where they can't hide a detail or a number.
+  "{circles}{crowd}"
 }
 
-// A white edge keeps the ring clear of the lines that it crosses.
-fn ring(spot: art.Spot, thickness: Int, mode: Mode) -> Html {
-  color: Color = match mode {
-    :color => :marker
-    :black_and_white => :ink
-  }
+// Dims an impostor, except inside a ring around each of its mistakes.
+fn spotlight(figure: Html, found: [Spoiler], mode: Mode, edit pen: Pen) -> Html {
+  spots = found.map(spoiler => art.spot(spoiler.has.feature))
+  details = spots.map(spot => pen.clip(figure, spot.outline()))
+  rings = spots.map(spot => ring(spot, thickness: 2, mode))
+  "<g opacity='0.5'>{figure}</g>{details}<g stroke-dasharray='5 2'>{rings}</g>"
+}
 
-  oval: Html = "<ellipse cx='{art.width / 2}' cy='{spot.y}' rx='{spot.x_radius}' ry='{spot.y_radius}' fill='none'/>"
-  edge: Html = "<g stroke='{Color.white.hex}' stroke-width='{thickness + 3}'>{oval}</g>"
-  "{edge}<g class='ring' stroke='{color.hex}' stroke-width='{thickness}'>{oval}</g>"
+fn ring(spot: art.Spot, thickness: Int, mode: Mode) -> Html {
+  color: Color = if mode is :color { :marker } else { :ink }
+  "<g class='ring' stroke-width='{thickness}'>{spot.outline().element("none", color.hex)}</g>"
 }
 
 fn notes(puzzle: Puzzle, top: Int) -> Html {

@@ -1,6 +1,7 @@
 import ./canvas { changed_pixels, paint }
 import ./casting { make_puzzle }
 import ./figures { Figure, distance }
+import ./portraits { portrait }
 import ./puzzles { Recipe }
 import ./reading { figures_on, is_black_and_white }
 
@@ -46,8 +47,7 @@ test "the key shows the page's crowd, and marks the twins and whoever is closest
     if is_twin { twins.push(place + 1) }
 
     is_impostor = distance(puzzle.crowd[place], puzzle.crowd[puzzle.twins.1]) == recipe.differences
-    marks = key.lines().filter(line => line.contains("'impostor' transform='{figure.transform}'"))
-    expect marks.sum(line => line.count("'ring'")) == Int(is_impostor) * recipe.differences
+    expect figure.drawing.count("class='ring'") == Int(is_impostor) * recipe.differences
     (mistake, correction) = explain(place, spoilers_at(puzzle, place))
     expect key.contains(">Number {place + 1} has") == is_impostor
     if is_impostor { expect key.contains(mistake) and key.contains(correction) }

@@ -1,6 +1,6 @@
 // The drawing of each part, in its place on a figure that's 100 units wide and 212 high.
 import ./parts { Feature, Part }
-import ./shapes { Color, Shape, circle, line, oval, patch }
+import ./shapes { Color, Outline, Shape, circle, line, oval, patch }
 
 pub const width = 100
 pub const height = 212
@@ -190,7 +190,9 @@ pub table dye_of(part: Part) -> Color? {
 // An oval on the figure's center line, which the key can draw a ring along.
 pub data Spot { y: Int, x_radius: Int, y_radius: Int }
 
-pub const whole_figure = Spot { y: 114, x_radius: 60, y_radius: 126 }
+pub fn Spot.outline(self) -> Outline { :oval(width / 2, @y, @x_radius, @y_radius) }
+
+pub const whole_figure = Spot { y: 115, x_radius: 59, y_radius: 119 }
 
 pub table spot(feature: Feature) -> Spot {
   :hat or :hat_color                => Spot { y: 40, x_radius: 48, y_radius: 45 }
@@ -208,7 +210,7 @@ pub table spot(feature: Feature) -> Spot {
   :hem                              => Spot { y: 174, x_radius: 45, y_radius: 15 }
   :coat_color                       => Spot { y: 134, x_radius: 50, y_radius: 52 }
   :stockings                        => Spot { y: 188, x_radius: 27, y_radius: 16 }
-  :shoes                            => Spot { y: 203, x_radius: 44, y_radius: 16 }
+  :shoes                            => Spot { y: 201, x_radius: 45, y_radius: 13 }
 }
 
 pub fn legs() -> List<Shape> {

@@ -75,6 +75,13 @@ pub fn Pen.draw(edit self, drawing: [Shape]) -> Html {
   "<g stroke-width='{line_width}' stroke-linejoin='round' stroke-linecap='round'>{elements}</g>"
 }
 
+// Shows only the part of a picture that's inside the outline.
+pub fn Pen.clip(edit self, picture: Html, outline: Outline) -> Html {
+  @clips.push_unique(outline)
+  id = @clips.find(outline) else panic("the outline was just added")
+  "<g clip-path='url(#clip{id})'>{picture}</g>"
+}
+
 // The file has to include this, so call it after the last `draw`.
 pub fn Pen.definitions(self) -> Html {
   var paths = List<Html>()
@@ -88,13 +95,10 @@ pub fn Pen.definitions(self) -> Html {
 fn Pen.element(edit self, shape: Shape) -> Html {
   stroke = if shape.is_inked { Color.ink.hex } else { "none" }
   element = shape.outline.element(shape.fill?.hex else "none", stroke)
-  clip = shape.within else return element
-  @clips.push_unique(clip)
-  id = @clips.find(clip) else panic("the clip was just added")
-  "<g clip-path='url(#clip{id})'>{element}</g>"
+  if shape.within is some(outline) { @clip(element, outline) } else { element }
 }
 
-fn Outline.element(self, fill: Str, stroke: Str) -> Html {
+pub fn Outline.element(self, fill: Str, stroke: Str) -> Html {
   match self {
     :path(path) => "<path d='{path}' fill='{fill}' stroke='{stroke}'/>"
     :oval(x, y, rx, ry) =>

@@ -12,16 +12,18 @@ pub const body = Area { left: 40, top: 134, width: 760, height: 1000 }
 pub const middle = body.left + body.width / 2
 
 pub fn puzzle_page(puzzle: Puzzle) -> Text {
-  mode = puzzle.recipe.mode
   places = layout.arrange(puzzle.recipe.size, body)
-  var pen = Pen.new(), content: List<Html> = [snow(places, body, mode)]
-  for place, look in puzzle.crowd {
-    figure = pen.draw(portrait(look, mode))
+  var pen = Pen.new(), content: List<Html> = [snow(places, body, puzzle.recipe.mode)]
+  for place, figure in draw_crowd(puzzle, edit pen) {
     content.push(numbered(figure, places, place))
   }
 
   task = "Only two of these {puzzle.recipe.size} gift bearers are exactly alike. Can you find them?"
   sheet(puzzle.recipe, "Find the Twins", task, content, pen)
+}
+
+pub fn draw_crowd(puzzle: Puzzle, edit pen: Pen) -> List<Html> {
+  puzzle.crowd.map(look => pen.draw(portrait(look, puzzle.recipe.mode)))
 }
 
 // What a reader calls the figure at this place in the crowd.
