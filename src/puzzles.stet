@@ -24,6 +24,8 @@ pub type Puzzle {
   pub readonly twins: (Int, Int),
 }
   claim @crowd.size == @recipe.size and 0 <= @twins.0 < @twins.1 < @crowd.size
+  // The twins don't stand side by side.
+  claim @twins.1 - @twins.0 > 1
   // The twins look the same, and any other two figures have at least the chosen differences.
   claim @crowd[@twins.0] == @crowd[@twins.1]
   claim are_apart(@crowd, @twins, @recipe.differences)
@@ -69,6 +71,7 @@ pub fn Puzzle.checked(recipe: Recipe, lineup: [Figure], twins: (Int, Int)) -> Pu
   if crowd.size != recipe.size or not (0 <= twins.0 < twins.1 < crowd.size) { return none }
 
   is_fair = crowd[twins.0] == crowd[twins.1]
+    and twins.1 != twins.0 + 1
     and others_are_apart(crowd, twins, recipe.differences)
     and all_have_near_matches(crowd, recipe.differences)
     and has_impostors(crowd, crowd[twins.0], recipe.differences)

@@ -24,6 +24,13 @@ test "a fair crowd is accepted, and its impostors are found" {
 
 test "twins that differ are refused" { expect check_with([[:crown]]) is none }
 
+test "twins that stand side by side are refused" {
+  place = each(1, 2)
+  var lineup = every_mix()
+  lineup.insert(place, Figure.wearing([]))
+  expect (Puzzle.checked(Recipe { seed: 0, size: 13 }, lineup, (0, place)) is none) == (place == 1)
+}
+
 test "a second pair of twins, or a triplet, is refused" {
   expect check_with([[], [:crown, :laugh]]) is none
   expect check_with([[], []]) is none
