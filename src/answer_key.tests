@@ -3,7 +3,7 @@ import ./casting { make_puzzle }
 import ./figures { Figure, distance }
 import ./portraits { portrait }
 import ./puzzles { Recipe }
-import ./reading { figures_on, is_black_and_white }
+import ./reading { figures_on, is_black_and_white, tags_pair_up }
 
 fn explanation(impostor: [Part], twin: [Part], mode: Mode = :color) -> (Text, Text) {
   explain(4, spoilers(Figure.wearing(impostor).look(mode), Figure.wearing(twin).look(mode)))
@@ -33,6 +33,8 @@ test "the key shows the page's crowd, and marks the twins and whoever is closest
 
   puzzle = make_puzzle(recipe)
   key = key_page(puzzle)
+  expect tags_pair_up(key)
+
   on_page = figures_on(sheets.puzzle_page(puzzle))
   on_key = figures_on(key)
   expect on_key.size == on_page.size

@@ -23,3 +23,18 @@ pub fn is_black_and_white(sheet: Str) -> Bool {
   others = sheet.replace("#000000", "").replace("#ffffff", "").replace("#clip", "")
   not others.contains("#")
 }
+
+// A viewer shows nothing of an SVG file whose tags don't pair up.
+pub fn tags_pair_up(sheet: Str) -> Bool {
+  var open = List<Text>()
+  for piece in sheet[1..].split('<') {
+    tag = piece.cut('>').0
+    if tag.strip_prefix("/") is some(name) {
+      if open.pop() != name { return false }
+    } else if not tag.ends_with("/") {
+      open.push(tag.cut(' ').0)
+    }
+  }
+
+  open.is_empty()
+}

@@ -1,10 +1,13 @@
 import ./casting { make_puzzle }
-import ./reading { figures_on, is_black_and_white }
+import ./reading { figures_on, is_black_and_white, tags_pair_up }
 
 test "the page numbers every figure, and draws only the twins alike" {
   recipe = Recipe { seed: 3, size: each(12, 40, 57), differences: each(1, 4), mode: each(Mode.all) }
   puzzle = make_puzzle(recipe)
-  printed = figures_on(puzzle_page(puzzle))
+  page = puzzle_page(puzzle)
+  expect tags_pair_up(page)
+
+  printed = figures_on(page)
   expect printed.size == recipe.size
   for j, figure in printed {
     expect figure.caption == "{j + 1}"

@@ -1,14 +1,27 @@
 #!/bin/sh
-# Runs the built program, $PROGRAM, at the ends of its ranges. It starts in an empty folder.
+# Runs the built program, $PROGRAM, at the ends of its ranges, solves each page from its SVG alone,
+# and compares the answer with the key's. It starts in an empty folder.
 set -e
+
+seed=18446744073709551615
+
+# Prints a sentence for every figure that's drawn just like an earlier one.
+solve() {
+  grep -A 1 "class='figure'" "$1" | grep '^<g stroke-width' |
+    awk '$0 in seen { print "The twins are " seen[$0] " and " NR "." } { seen[$0] = NR }'
+}
 
 for figures in 12 120; do
   for differences in 1 5; do
     for mode in '' --black-and-white; do
-      "$PROGRAM" --seed 18446744073709551615 -n $figures -d $differences $mode > page.svg
-      grep -A 1 "class='figure'" page.svg | grep '^<g stroke-width' > drawings
-      test "$(wc -l < drawings)" -eq $figures
-      test "$(sort -u drawings | wc -l)" -eq $((figures - 1))
+      options="--seed $seed --figures $figures --differences $differences $mode"
+      echo "$options"
+      "$PROGRAM" $options > page.svg
+      "$PROGRAM" $options --out book/pages > /dev/null
+      cmp page.svg "book/pages/twins-$seed.svg"
+      test "$(grep -c "class='figure'" page.svg)" -eq $figures
+      test "$(solve page.svg)" = "$(grep -o 'The twins are [^<]*' "book/pages/twins-$seed-key.svg")"
+      test "$(solve page.svg | wc -l)" -eq 1
     done
   done
 done
