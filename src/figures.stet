@@ -1,10 +1,9 @@
 // A figure, what can be seen of it, and what counts as a difference between two of them.
-import arrays
 import ./parts { Feature, Part, feature_count }
 
 pub type Mode = color | black_and_white
 
-pub fn Mode.prints(self, feature: Feature) -> Bool { self is :color or not feature.is_color }
+fn Mode.prints(self, feature: Feature) -> Bool { self is :color or not feature.is_color }
 
 // Everything that a gift bearer has, whether it shows or not.
 pub type Figure { pub readonly parts: [Part; feature_count] }
@@ -59,7 +58,14 @@ pub type Look { shown: [Part?; feature_count] }
 pub fn Figure.look(self, mode: Mode) -> Look {
   claim every feature: Feature { result.part(feature) == @visible_part(feature, mode) }
 
-  Look { shown: arrays.map(Feature.all, feature => @visible_part(feature, mode)) }
+  var shown: [Part?; feature_count] = [none; feature_count]
+  for at, feature in Feature.all {
+    invariant every done in 0..at { shown[done] == @visible_part(Feature.all[done], mode) }
+
+    shown[at] = @visible_part(feature, mode)
+  }
+
+  Look { shown }
 }
 
 // Returns none if the feature is covered, or isn't printed.
