@@ -12,14 +12,18 @@ import ./sheets { body, middle, number }
 data Spoiler { has: Part, instead_of: Part }
 
 fn spoilers(impostor: Look, twin: Look) -> List<Spoiler> {
-  // Each one names two different parts that can be seen in the same place, and none is left out.
+  // Each one names two different parts that can be seen in the same place.
   claim every spoiler in result {
     spoiler.has != spoiler.instead_of and any feature: Feature {
       impostor.part(feature) == spoiler.has and twin.part(feature) == spoiler.instead_of
     }
   }
 
-  claim result.size == figures.distance(impostor, twin)
+  // No difference is left out or named twice.
+  claim result.size == differences(impostor, twin).size
+  claim every at, feature in differences(impostor, twin) {
+    impostor.part(feature) == result[at].has
+  }
 
   differences(impostor, twin).map(feature => Spoiler {
     has: impostor.part(feature) else panic("a difference shows on both figures"),

@@ -61,6 +61,11 @@ pub proof fn has_one_answer(puzzle: Puzzle, i: Int, j: Int) {
   require 0 <= i < j < puzzle.crowd.size
 
   claim (puzzle.crowd[i] == puzzle.crowd[j]) == ((i, j) == puzzle.twins)
+
+  // Any other pair has a difference, and equal looks have none.
+  apart = distance(puzzle.crowd[i], puzzle.crowd[j])
+  prove (i, j) == puzzle.twins or apart >= 1
+  prove if puzzle.crowd[i] == puzzle.crowd[j] { apart == 0 }
 }
 
 // Returns none unless the figures make a fair puzzle, with its twins at these places.
