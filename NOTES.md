@@ -4,8 +4,8 @@
 - **How rare is too rare?** The spec gives no number. We take it to be fewer than one figure in eight, or fewer than four figures.
 - **May two figures be closer than the chosen number of differences?** We say no, apart from the twins, so that the number sets how hard the page is.
 - **Which impostors are "the closest"?** We take them to be all the near matches of the twins.
-- **Does a page always have forty figures?** Forty is the default, and 12 to 120 are allowed. A smaller crowd can't keep every part common, and in a larger one the details get too small to see on A4.
-- **How many differences still make a near match?** We allow 1 to 5. Past that, unrelated black-and-white figures are often as close as the near matches.
+- **Does a page always have forty figures?** Forty is the default, and 12 to 120 are allowed. A smaller crowd has little room to keep every part common, and in a larger one the details get too small to see on A4.
+- **How many differences still make a near match?** We allow 1 to 5. Six would change over a third of a black-and-white figure.
 
 ## Rules that must always hold
 1. Exactly one pair of figures looks the same.
@@ -14,3 +14,10 @@
 4. No part is so rare that it gives the pair away.
 5. On a black-and-white page, no difference depends on color.
 6. The key circles the real twins, and says truly what spoils each of the closest impostors.
+
+## Other rules
+- Where one figure covers a detail that the other shows, the cover is the one difference.
+- A near match is never made by changing a figure's skin, and is more often made by a small change than by a new hat or a new coat color.
+- The seed and the options together choose the puzzle, so a seed's black-and-white page isn't its color page with the color taken out.
+- A page uses at most four parts for each feature, and a page of fewer than forty figures uses two or three.
+- A black-and-white page has only black and white. Its key also has gray, to fade the figures that don't matter.
