@@ -59,11 +59,7 @@ pub fn Figure.look(self, mode: Mode) -> Look {
   claim every feature: Feature { result.part(feature) == @visible_part(feature, mode) }
 
   var shown: [Part?; feature_count] = [none; feature_count]
-  for at, feature in Feature.all {
-    invariant every done in 0..at { shown[done] == @visible_part(Feature.all[done], mode) }
-
-    shown[at] = @visible_part(feature, mode)
-  }
+  for at, feature in Feature.all { shown[at] = @visible_part(feature, mode) }
 
   Look { shown }
 }
