@@ -49,7 +49,9 @@ spec fn are_apart(crowd: [Look], twins: (Int, Int), differences: Int) -> Bool {
   }
 }
 
-spec fn wearers(crowd: [Look], part: Part) -> Int { crowd.count(look => look.shows(part)) }
+spec fn wearers(crowd: [Look], part: Part) -> Int {
+  crowd.count(look => look.part(part.feature) == part)
+}
 
 spec fn is_absent_or_common(crowd: [Look], part: Part) -> Bool {
   count = wearers(crowd, part)
@@ -119,22 +121,18 @@ fn is_rare(crowd: [Look], part: Part) -> Bool {
   0 < crowd.count(look => look.shows(part)) < max(4, crowd.size.ceil_div(8))
 }
 
-// Returns the places of the figures that have just the chosen differences from this one.
-pub fn Puzzle.near_matches(self, place: Int) -> List<Int> {
-  require 0 <= place < @crowd.size
-
-  claim every other: Int {
-    result.has(other)
-      == (0 <= other < @crowd.size
-        and distance(@crowd[place], @crowd[other]) == @recipe.differences)
+// Returns the places of the twins' near matches.
+pub fn Puzzle.impostors(self) -> List<Int> {
+  claim every place: Int {
+    result.has(place)
+      == (0 <= place < @crowd.size
+        and distance(@crowd[@twins.0], @crowd[place]) == @recipe.differences)
   }
 
   var places = List<Int>()
-  for other, look in @crowd {
-    if distance(@crowd[place], look) == @recipe.differences { places.push(other) }
+  for place, look in @crowd {
+    if distance(@crowd[@twins.0], look) == @recipe.differences { places.push(place) }
   }
 
   places
 }
-
-pub fn Puzzle.impostors(self) -> List<Int> { @near_matches(@twins.0) }
