@@ -57,6 +57,9 @@ pub type Look { shown: [Part?; feature_count] }
 
 pub fn Figure.look(self, mode: Mode) -> Look {
   claim every feature: Feature { result.part(feature) == @visible_part(feature, mode) }
+  claim every feature: Feature {
+    if mode is :black_and_white and feature.is_color { result.part(feature) is none }
+  }
 
   var shown: [Part?; feature_count] = [none; feature_count]
   for at, feature in Feature.all { shown[at] = @visible_part(feature, mode) }
