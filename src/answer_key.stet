@@ -31,7 +31,24 @@ fn spoilers(impostor: Look, twin: Look) -> List<Spoiler> {
   })
 }
 
+spec fn twins_show(puzzle: Puzzle, part: Part) -> Bool {
+  puzzle.crowd[puzzle.twins.0].shows(part) and puzzle.crowd[puzzle.twins.1].shows(part)
+}
+
 fn spoilers_at(puzzle: Puzzle, place: Int) -> List<Spoiler> {
+  // A reader who checks a note against the page finds each part where the note says, and not on the
+  // other side.
+  claim every spoiler in result {
+    spoiler.has.feature == spoiler.instead_of.feature
+      and puzzle.crowd[place].shows(spoiler.has)
+      and not puzzle.crowd[place].shows(spoiler.instead_of)
+      and twins_show(puzzle, spoiler.instead_of)
+  }
+
+  // Every difference is named, and only once.
+  claim result.map(spoiler => spoiler.has.feature)
+    == differences(puzzle.crowd[place], puzzle.crowd[puzzle.twins.0])
+
   spoilers(puzzle.crowd[place], puzzle.crowd[puzzle.twins.0])
 }
 

@@ -3,7 +3,7 @@ import ./casting { make_puzzle }
 import ./figures { Figure, distance }
 import ./portraits { portrait }
 import ./puzzles { Recipe }
-import ./reading { figures_on, is_black_and_white, tags_pair_up }
+import ./reading { between, figures_on, is_black_and_white, tags_pair_up }
 
 fn explanation(impostor: [Part], twin: [Part], mode: Mode = :color) -> (Text, Text) {
   explain(4, spoilers(Figure.wearing(impostor).look(mode), Figure.wearing(twin).look(mode)))
@@ -74,4 +74,28 @@ test "a ring goes around most of what changed" {
   })
 
   expect ringed * 4 >= changed.size * 3
+}
+
+// Works out, without the key's code, which parts one figure has where the other shows another.
+fn parts_unlike(look: Look, other: Look) -> List<Part> {
+  look.parts().filter(part => other.part(part.feature) is some(theirs) and theirs != part)
+}
+
+fn parts_named(list: Str) -> List<Part> {
+  list.replace(" and ", ", ").split_text(", ").map(words => {
+    Part.all.first_where(part => part.words == words) else panic("no part has this name")
+  })
+}
+
+test "each note on a key names the impostor's own parts, and then the twins'" (recipe: Recipe) {
+  puzzle = make_puzzle(recipe)
+  key = key_page(puzzle)
+  twin = puzzle.crowd[puzzle.twins.1]
+  expect key.count(">Number ") == puzzle.impostors().size
+  for place in puzzle.impostors() {
+    impostor = puzzle.crowd[place]
+    note = between(key, ">Number {place + 1} ", ".</text>") + "."
+    expect parts_named(between(note, "has ", ",<")) == parts_unlike(impostor, twin)
+    expect parts_named(between(note, ">but the twins have ", ".")) == parts_unlike(twin, impostor)
+  }
 }

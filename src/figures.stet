@@ -54,6 +54,9 @@ fn Figure.visible_part(self, feature: Feature, mode: Mode) -> Part? {
 // What a reader can see of a figure. Puzzles are judged and drawn from looks alone, so a hidden
 // detail can reach neither.
 pub type Look { shown: [Part?; feature_count] }
+  claim every feature: Feature {
+    if @shown[Int(feature)] is some(part) { part.feature == feature }
+  }
 
 pub fn Figure.look(self, mode: Mode) -> Look {
   claim every feature: Feature { result.part(feature) == @visible_part(feature, mode) }
