@@ -26,8 +26,8 @@ pub fn changed_pixels(a: [Color?], b: [Color?]) -> List<(Int, Int)> {
   changed
 }
 
-data Point { x: F64, y: F64 }
-type Stroke = List<Point>
+pub data Point { x: F64, y: F64 }
+pub type Stroke = List<Point>
 
 fn stamp(edit pixels: List<Color?>, places: [(Int, Int)], color: Color, clip: List<Stroke>?) {
   for (x, y) in places {
@@ -40,7 +40,7 @@ fn stamp(edit pixels: List<Color?>, places: [(Int, Int)], color: Color, clip: Li
   }
 }
 
-fn flatten(outline: Outline) -> List<Stroke> {
+pub fn flatten(outline: Outline) -> List<Stroke> {
   match outline {
     :path(path) =>
       path.split('M').filter(part => not part.is_empty()).map(part => follow("L{part}"))

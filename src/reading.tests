@@ -1,4 +1,6 @@
 // Reads back what a sheet shows.
+import ./shapes { Color, Shape, line_width }
+import ./viewer { Mark }
 
 // A figure as it's written on a sheet.
 pub data Printed { transform: Text, drawing: Text, caption: Text }
@@ -37,4 +39,29 @@ pub fn tags_pair_up(sheet: Str) -> Bool {
   }
 
   open.is_empty()
+}
+
+// Returns the marks of each figure, which end with its number.
+pub fn figure_marks(marks: [Mark]) -> List<List<Mark>> {
+  var found = List<List<Mark>>(), figure = List<Mark>()
+  for mark in marks {
+    if not mark.style.classes.has("figure") { continue }
+    figure.push(mark)
+    if mark.form is :words(_, _, _) { found.push(replace(edit figure, [])) }
+  }
+
+  found
+}
+
+// Turns marks back into the shapes that the pixel tests judge.
+pub fn shapes_of(marks: [Mark]) -> List<Shape> {
+  marks.filter_map(mark => {
+    :shape(outline) = mark.form else return none
+    style = mark.style
+    fill = Color.all.first_where(color => color.hex == style.fill)
+    expect (fill is none) == (style.fill == "none")
+    expect style.stroke is "none" | "#000000" and style.stroke_width == line_width
+    expect style.clips.size <= 1 and style.transform == marks[0].style.transform
+    Shape { outline, fill, is_inked: style.stroke != "none", within: style.clips.first() }
+  })
 }

@@ -1,5 +1,6 @@
 import ./casting { make_puzzle }
-import ./reading { figures_on, is_black_and_white, tags_pair_up }
+import ./reading { figure_marks, figures_on, is_black_and_white, shapes_of, tags_pair_up }
+import ./viewer { marks_on }
 
 test "the page numbers every figure, and draws only the twins alike" {
   recipe = Recipe { seed: 3, size: each(12, 40, 57), differences: each(1, 4), mode: each(Mode.all) }
@@ -14,6 +15,16 @@ test "the page numbers every figure, and draws only the twins alike" {
     for i in 0..j {
       expect (printed[i].drawing == figure.drawing) == ((i, j) == puzzle.twins)
     }
+  }
+}
+
+test "a viewer paints each figure's portrait, with every pattern clipped" (recipe: Recipe) {
+  puzzle = make_puzzle(recipe)
+  printed = figure_marks(marks_on(puzzle_page(puzzle)))
+  expect printed.size == recipe.size
+  for place, marks in printed {
+    expect shapes_of(marks) == portrait(puzzle.crowd[place], recipe.mode)
+    expect marks.all(mark => mark.style.opacity == 1.0)
   }
 }
 
