@@ -1,6 +1,7 @@
 // Reads back what a sheet shows.
+import ./art
 import ./shapes { Color, Shape, line_width }
-import ./viewer { Mark }
+import ./viewer { Bounds, Mark, a4 }
 
 // A figure as it's written on a sheet.
 pub data Printed { transform: Text, drawing: Text, caption: Text }
@@ -64,4 +65,25 @@ pub fn shapes_of(marks: [Mark]) -> List<Shape> {
     expect style.clips.size <= 1 and style.transform == marks[0].style.transform
     Shape { outline, fill, is_inked: style.stroke != "none", within: style.clips.first() }
   })
+}
+
+// Returns the box that a figure is drawn in. The painter in canvas.tests refuses to leave it.
+pub fn box_of(figure: [Mark]) -> Bounds {
+  figure[0].style.transform.place(Bounds { right: F64(art.width), bottom: F64(art.height) })
+}
+
+// Expects each figure and each line of text to be on the paper, in a place of its own, with nothing
+// painted over it.
+pub fn expect_nothing_hidden(marks: [Mark]) {
+  lines = marks.filter(mark => mark.form is :words(_, _, _))
+  expect lines.all(line => line.style.fill == "#000000" and line.style.opacity == 1.0)
+
+  boxes = figure_marks(marks).map(figure => box_of(figure)) + lines.map(line => line.bounds())
+  for at, box in boxes {
+    expect a4.holds(box)
+    expect boxes[..at].filter(other => other.overlaps(box)) == []
+  }
+
+  first = marks.find_where(mark => mark.style.classes.has("figure")) else panic("there's no crowd")
+  expect marks[first..].all(mark => mark.style.classes.has("figure") or mark.form is not :shape(_))
 }

@@ -1,5 +1,8 @@
 import ./casting { make_puzzle }
-import ./reading { figure_marks, figures_on, is_black_and_white, shapes_of, tags_pair_up }
+import ./reading {
+  box_of, expect_nothing_hidden, figure_marks, figures_on, is_black_and_white, shapes_of,
+  tags_pair_up,
+}
 import ./viewer { marks_on }
 
 test "the page numbers every figure, and draws only the twins alike" {
@@ -25,6 +28,24 @@ test "a viewer paints each figure's portrait, with every pattern clipped" (recip
   for place, marks in printed {
     expect shapes_of(marks) == portrait(puzzle.crowd[place], recipe.mode)
     expect marks.all(mark => mark.style.opacity == 1.0)
+  }
+}
+
+test "on a page of any size, nothing covers a figure, and its number is just below it" {
+  set_time_limit(120s)
+  size = each(12..=120)
+  marks = marks_on(puzzle_page(make_puzzle(Recipe { seed: 3, size })))
+  expect_nothing_hidden(marks)
+
+  printed = figure_marks(marks)
+  expect printed.size == size
+  for place, figure in printed {
+    caption = figure[figure.size - 1]
+    expect caption.form is :words(text, _, _) and text == "{place + 1}"
+
+    (box, label) = (box_of(figure), caption.bounds())
+    expect box.left < label.left and label.right < box.right
+    expect box.bottom <= label.top < box.bottom + viewer.units_per_mm * 2.0
   }
 }
 
