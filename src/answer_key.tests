@@ -3,7 +3,11 @@ import ./casting { make_puzzle }
 import ./figures { Figure, distance }
 import ./portraits { portrait }
 import ./puzzles { Recipe }
-import ./reading { between, figures_on, is_black_and_white, tags_pair_up }
+import ./reading {
+  between, box_of, expect_nothing_hidden, figure_marks, figures_on, is_black_and_white, shapes_of,
+  tags_pair_up,
+}
+import ./viewer { marks_on }
 
 fn explanation(impostor: [Part], twin: [Part], mode: Mode = :color) -> (Text, Text) {
   explain(4, spoilers(Figure.wearing(impostor).look(mode), Figure.wearing(twin).look(mode)))
@@ -59,21 +63,37 @@ test "the key shows the page's crowd, and marks the twins and whoever is closest
   expect is_black_and_white(key) == (recipe.mode is :black_and_white)
 }
 
-test "a ring goes around most of what changed" {
+fn is_inside(spot: art.Spot, pixel: (Int, Int)) -> Bool {
+  across = F64(pixel.0 - art.width / 2) / F64(spot.x_radius)
+  down = F64(pixel.1 - spot.y) / F64(spot.y_radius)
+  across * across + down * down <= 1.0
+}
+
+test "whichever other part is worn, a ring goes around most of what changed, and not much more" {
+  set_time_limit(120s)
   feature = each(Feature.all)
-  pictures = [each(feature.parts()), each(feature.parts())].map(part => {
-    paint(portrait(Figure.wearing([part]).look(:color), :color))
-  })
-
-  changed = changed_pixels(pictures[0], pictures[1])
   spot = art.spot(feature)
-  ringed = changed.count(((x, y)) => {
-    across = F64(x - art.width / 2) / F64(spot.x_radius)
-    down = F64(y - spot.y) / F64(spot.y_radius)
-    across * across + down * down <= 1.0
-  })
+  expect spot.outline() == :oval(art.width / 2, spot.y, spot.x_radius, spot.y_radius)
 
-  expect ringed * 4 >= changed.size * 3
+  var top = art.height, bottom = 0
+  for other in Part.all {
+    if other.covers == feature { continue }
+    pictures = feature.parts().map(part => {
+      paint(portrait(Figure.wearing([other, part]).look(:color), :color))
+    })
+
+    for at, picture in pictures {
+      for earlier in pictures[..at] {
+        changed = changed_pixels(earlier, picture)
+        expect changed.count(pixel => is_inside(spot, pixel)) * 4 >= changed.size * 3
+        top = min(top, changed[0].1)
+        bottom = max(bottom, changed[changed.size - 1].1)
+      }
+    }
+  }
+
+  margin = art.height / 10
+  expect top - margin <= spot.y - spot.y_radius and spot.y + spot.y_radius <= bottom + margin
 }
 
 // Works out, without the key's code, which parts one figure has where the other shows another.
@@ -98,4 +118,52 @@ test "each note on a key names the impostor's own parts, and then the twins'" (r
     expect parts_named(between(note, "has ", ",<")) == parts_unlike(impostor, twin)
     expect parts_named(between(note, ">but the twins have ", ".")) == parts_unlike(twin, impostor)
   }
+}
+
+test "a key rings and lights up each impostor's mistakes, and nothing else" (recipe: Recipe) {
+  puzzle = make_puzzle(recipe)
+  twin = puzzle.crowd[puzzle.twins.1]
+  printed = figure_marks(marks_on(key_page(puzzle)))
+  for place, look in puzzle.crowd {
+    mistakes = parts_unlike(look, twin)
+    is_impostor = mistakes.size == recipe.differences
+    spots = if is_impostor { mistakes.map(part => art.spot(part.feature).outline()) } else { [] }
+    rings = printed[place].filter(mark => mark.style.classes.has("ring"))
+    expect rings.map(mark => mark.form) == spots.map(spot => viewer.Form.shape(spot))
+    expect rings.all(mark => is_clear_ring(mark))
+
+    // The whole figure is painted once, and then again inside each ring.
+    drawing = portrait(look, recipe.mode)
+    layers = printed[place][..printed[place].size - rings.size - 1].chunks(drawing.size).list()
+    expect layers.size == 1 + spots.size and shapes_of(layers[0]) == drawing
+    expect layers[0].all(mark => (mark.style.opacity == 1.0) == (look == twin))
+    expect layers[0].all(mark => mark.style.opacity > 0.1)
+    for at, spot in spots {
+      expect layers[at + 1].map(mark => mark.form) == layers[0].map(mark => mark.form)
+      expect layers[at + 1].all(mark => mark.style.clips.has(spot) and mark.style.opacity == 1.0)
+    }
+  }
+}
+
+test "a key circles each twin alone, and its notes fit below the crowd" (recipe: Recipe) {
+  puzzle = make_puzzle(recipe)
+  marks = marks_on(key_page(puzzle))
+  expect_nothing_hidden(marks)
+
+  circles = marks.filter(mark => mark.style.classes.has("twin"))
+  expect circles.size == 2 and circles.all(mark => is_clear_ring(mark))
+  for place, figure in figure_marks(marks) {
+    expect circles[0].bounds().holds(box_of(figure)) == (place == puzzle.twins.0)
+    expect circles[1].bounds().holds(box_of(figure)) == (place == puzzle.twins.1)
+  }
+}
+
+// A ring has to show on white paper, and mustn't hide what's inside it.
+fn is_clear_ring(mark: viewer.Mark) -> Bool {
+  style = mark.style
+  is_dark = style.stroke == Color.ink.hex or style.stroke == Color.marker.hex
+  is_dark
+    and style.stroke_width >= shapes.line_width
+    and style.opacity == 1.0
+    and style.fill == "none"
 }

@@ -61,7 +61,9 @@ pub fn shapes_of(marks: [Mark]) -> List<Shape> {
     style = mark.style
     fill = Color.all.first_where(color => color.hex == style.fill)
     expect (fill is none) == (style.fill == "none")
-    expect style.stroke is "none" | "#000000" and style.stroke_width == line_width
+    expect style.stroke is "none" | "#000000"
+      and style.stroke_width == line_width
+      and not style.is_dashed
     expect style.clips.size <= 1 and style.transform == marks[0].style.transform
     Shape { outline, fill, is_inked: style.stroke != "none", within: style.clips.first() }
   })

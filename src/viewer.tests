@@ -11,6 +11,7 @@ pub data Style {
   fill: Text = "#000000",
   stroke: Text = "none",
   stroke_width: F64 = 1.0,
+  is_dashed: Bool = false,
   font_size: F64 = 16.0,
   opacity: F64 = 1.0,
   clips: List<Outline> = [],
@@ -90,6 +91,7 @@ fn Style.set(edit self, attribute: Str, value: Str, clips: Map<Text, Outline>) {
     "fill" => @fill = value
     "stroke" => @stroke = value
     "stroke-width" => @stroke_width = number(value)
+    "stroke-dasharray" => @is_dashed = true
     "font-size" => @font_size = number(value)
     "opacity" => @opacity *= number(value)
     "class" => @classes.push(value)
