@@ -106,9 +106,12 @@ fn ring(spot: art.Spot, thickness: Int, mode: Mode) -> Html {
   "<g class='ring' stroke-width='{thickness}'>{spot.outline().element("none", color.hex)}</g>"
 }
 
+// Long lists of parts need smaller letters to fit on a line.
+fn note_font_size(mistakes: Int) -> Int {
+  if mistakes <= 3 { 16 } else { 13 }
+}
+
 fn notes(puzzle: Puzzle, top: Int) -> Html {
-  // Long lists of parts need smaller letters to fit on a line.
-  font_size = if puzzle.recipe.differences <= 3 { 16 } else { 13 }
   var lines = List<Html>()
   for row, place in puzzle.impostors() {
     (mistake, correction) = explain(place, spoilers_at(puzzle, place))
@@ -119,7 +122,7 @@ fn notes(puzzle: Puzzle, top: Int) -> Html {
 
   """
     <text x='{middle}' y='{top + 28}' font-size='20' font-weight='bold'>The closest impostors</text>
-    <g font-size='{font_size}'>
+    <g font-size='{note_font_size(puzzle.recipe.differences)}'>
     {lines}</g>
     """
 }

@@ -167,3 +167,12 @@ fn is_clear_ring(mark: viewer.Mark) -> Bool {
     and style.opacity == 1.0
     and style.fill == "none"
 }
+
+test "the longest note there could be fits on the paper" {
+  mistakes = each(1..=5)
+  wordiest = Part.all.sorted_by(part => -part.words.size)
+  (first, second) =
+    explain(119, wordiest[..mistakes].map(part => Spoiler { has: part, instead_of: part }))
+  letters = max(first.size, second.size)
+  expect F64(letters * note_font_size(mistakes)) * viewer.letter_width < viewer.a4.right
+}

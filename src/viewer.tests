@@ -47,14 +47,16 @@ pub fn marks_on(sheet: Str) -> List<Mark> {
   marks
 }
 
-// Returns where a mark is on the sheet, ignoring any clip. Fonts vary, so a letter is taken to be
-// half as wide as its font's size.
+// An average letter's width, for its font's size. In Times it's 0.39, and other fonts are wider.
+pub const letter_width = 0.46
+
+// Returns where a mark is on the sheet, ignoring any clip.
 pub fn Mark.bounds(self) -> Bounds {
   @style.transform.place(match @form {
     :shape(outline) => bounds_of(outline)
     :words(text, x, y) => {
       size = @style.font_size
-      reach = F64(text.char_count()) * size / 4.0
+      reach = F64(text.char_count()) * size * letter_width / 2.0
       (top, bottom) = (F64(y) - size * 0.8, F64(y) + size * 0.2)
       Bounds { left: F64(x) - reach, top, right: F64(x) + reach, bottom }
     }
