@@ -1,4 +1,4 @@
-import ./canvas { changed_pixels, paint }
+import ./canvas { can_tell_apart, changed_pixels, noticeable_pixels, paint }
 import ./figures { Figure, distance }
 
 test "a black-and-white figure is only black and white" (worn: List<Part>) {
@@ -12,6 +12,13 @@ test "the colors have dyes, and the other parts don't" {
   expect (art.dye_of(part) is not none) == part.feature.is_color
 }
 
+test "an eye can tell apart any two colors of one feature" {
+  dyes = each(Feature.all).parts().filter_map(part => art.dye_of(part))
+  for at, dye in dyes {
+    expect dyes[..at].filter(other => not can_tell_apart(dye, other)) == []
+  }
+}
+
 // That's about a square millimeter on a page of forty.
 const min_changed_pixels = 20
 
@@ -21,11 +28,10 @@ fn expect_differences_to_show(figure: Figure, feature: Feature, mode: Mode) {
   pictures = looks.map(look => paint(portrait(look, mode)))
   for j in 0..looks.size {
     for i in 0..j {
-      changed = changed_pixels(pictures[i], pictures[j]).size
       if distance(looks[i], looks[j]) == 0 {
-        expect changed == 0
+        expect changed_pixels(pictures[i], pictures[j]).size == 0
       } else {
-        expect changed >= min_changed_pixels
+        expect noticeable_pixels(pictures[i], pictures[j]) >= min_changed_pixels
       }
     }
   }

@@ -18,6 +18,7 @@ pub table Color | hex: Str {
   tan           | "#e5ad7a"
   brown         | "#b0764c"
   blush         | "#ee8f7f"
+  haze          | "#e3f2fb"
   marker        | "#d4007a"
 }
 

@@ -39,6 +39,8 @@ pub fn numbered(figure: Html, places: Layout, place: Int) -> Html {
     """
 }
 
+pub const sky_color = Color.haze
+
 // A sky with a bank of snow for each row to stand on. Line art is clearer with nothing behind it.
 fn snow(places: Layout, area: Area, mode: Mode) -> Html {
   if mode is :black_and_white { return "" }
@@ -49,7 +51,7 @@ fn snow(places: Layout, area: Area, mode: Mode) -> Html {
   var skies = List<Html>()
   for top in places.row_tops {
     edge = "M{area.left} {top + 8} q0 -12 12 -12 h{area.width - 24} q12 0 12 12"
-    skies.push("<path d='{edge} v{(depth - 8.0).round()} {drifts} Z' fill='#e3f2fb'/>\n")
+    skies.push("<path d='{edge} v{(depth - 8.0).round()} {drifts} Z' fill='{sky_color.hex}'/>\n")
   }
 
   "{skies}"

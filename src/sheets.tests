@@ -1,3 +1,4 @@
+import ./canvas { can_tell_apart }
 import ./casting { make_puzzle }
 import ./reading {
   box_of, expect_nothing_hidden, figure_marks, figures_on, is_black_and_white, shapes_of,
@@ -47,6 +48,17 @@ test "on a page of any size, nothing covers a figure, and its number is just bel
     expect box.left < label.left and label.right < box.right
     expect box.bottom <= label.top < box.bottom + viewer.units_per_mm * 2.0
   }
+}
+
+test "the sky has the color that the pixel tests allow for, and lines show against it" {
+  marks = marks_on(puzzle_page(make_puzzle(Recipe { seed: 3 })))
+  backdrop = marks.filter(mark => {
+    mark.form is :shape(_) and mark.style.classes == [] and mark.style.stroke == "none"
+  })
+
+  expect backdrop[0].bounds() == viewer.a4 and backdrop[0].style.fill == "#ffffff"
+  expect backdrop[1..].all(mark => mark.style.fill == sky_color.hex)
+  expect can_tell_apart(sky_color, :ink)
 }
 
 test "a black-and-white page has no color, and no gray" {
