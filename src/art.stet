@@ -55,7 +55,7 @@ pub fn drawing(part: Part, dye: Color) -> List<Shape> {
 
     :round_glasses => [circle(none, 40, 56, 8), circle(none, 60, 56, 8), glasses_frame()]
     :square_glasses => [
-      line("M32 50 L48 50 L48 62 L32 62 Z M52 50 L68 50 L68 62 L52 62 Z"),
+      line("M32 48 L48 48 L48 63 L32 63 Z M52 48 L68 48 L68 63 L52 63 Z"),
       glasses_frame(),
     ]
     :dark_glasses => [
@@ -64,9 +64,9 @@ pub fn drawing(part: Part, dye: Color) -> List<Shape> {
       glasses_frame(),
     ]
 
-    :open_eyes => [open_eye(40), open_eye(60)]
+    :open_eyes => open_eye(40) + open_eye(60)
     :closed_eyes => [closed_eye(40), closed_eye(60)]
-    :wink => [open_eye(40), closed_eye(60)]
+    :wink => open_eye(40) + [closed_eye(60)]
 
     :smile => [line("M41 71 Q50 79 59 71")]
     :laugh => [patch(:ink, "M43 71 L57 71 Q56 78 50 78 Q44 78 43 71 Z"), tongue()]
@@ -252,9 +252,13 @@ fn cuff() -> Shape {
 
 fn glasses_frame() -> Shape { line("M27 53 L32 54 M48 55 L52 55 M68 54 L73 53") }
 
-fn open_eye(x: Int) -> Shape { oval(:ink, x, 56, 2, 3) }
+// A wink is the smallest difference of all. So that it shows on the most crowded page, an open eye
+// is large, and a closed one curves below it.
+fn open_eye(x: Int) -> List<Shape> {
+  [oval(:ink, x, 55, 3, 4), circle(:white, x - 1, 53, 1).without_ink()]
+}
 
-fn closed_eye(x: Int) -> Shape { line("M{x - 4} 57 Q{x} 52 {x + 4} 57") }
+fn closed_eye(x: Int) -> Shape { line("M{x - 5} 58 Q{x} 63 {x + 5} 58") }
 
 fn tongue() -> Shape { oval(:blush, 50, 76, 3, 2).without_ink() }
 

@@ -1,5 +1,7 @@
 import ./canvas { can_tell_apart, changed_pixels, noticeable_pixels, paint }
 import ./figures { Figure, distance }
+import ./reading { smallest_scale }
+import ./viewer { units_per_mm }
 
 test "a black-and-white figure is only black and white" (worn: List<Part>) {
   for shape in portrait(Figure.wearing(worn).look(:black_and_white), :black_and_white) {
@@ -19,8 +21,12 @@ test "an eye can tell apart any two colors of one feature" {
   }
 }
 
-// That's about a square millimeter on a page of forty.
-const min_changed_pixels = 20
+// A difference is judged at its size on the most crowded page.
+const pixel_mm = smallest_scale / units_per_mm
+
+fn noticeable_square_mm(a: [Color?], b: [Color?]) -> F64 {
+  F64(noticeable_pixels(a, b)) * pixel_mm * pixel_mm
+}
 
 // Tries every pair of parts for one feature of a figure.
 fn expect_differences_to_show(figure: Figure, feature: Feature, mode: Mode) {
@@ -31,7 +37,7 @@ fn expect_differences_to_show(figure: Figure, feature: Feature, mode: Mode) {
       if distance(looks[i], looks[j]) == 0 {
         expect changed_pixels(pictures[i], pictures[j]).size == 0
       } else {
-        expect noticeable_pixels(pictures[i], pictures[j]) >= min_changed_pixels
+        expect noticeable_square_mm(pictures[i], pictures[j]) >= 1.0
       }
     }
   }

@@ -3,6 +3,9 @@ import ./art
 import ./shapes { Color, Shape, line_width }
 import ./viewer { Bounds, Mark, a4 }
 
+// No page draws its figures smaller than this, as sheets.tests checks.
+pub const smallest_scale = 0.48
+
 // A figure as it's written on a sheet.
 pub data Printed { transform: Text, drawing: Text, caption: Text }
 

@@ -32,7 +32,7 @@ test "a viewer paints each figure's portrait, with every pattern clipped" (recip
   }
 }
 
-test "on a page of any size, nothing covers a figure, and its number is just below it" {
+test "on a page of any size, each figure is uncovered, large enough and above its number" {
   set_time_limit(120s)
   size = each(12..=120)
   marks = marks_on(puzzle_page(make_puzzle(Recipe { seed: 3, size })))
@@ -41,6 +41,9 @@ test "on a page of any size, nothing covers a figure, and its number is just bel
   printed = figure_marks(marks)
   expect printed.size == size
   for place, figure in printed {
+    transform = figure[0].style.transform
+    expect transform.x_scale == transform.y_scale and transform.x_scale >= reading.smallest_scale
+
     caption = figure[figure.size - 1]
     expect caption.form is :words(text, _, _) and text == "{place + 1}"
 
