@@ -59,6 +59,42 @@ test "on any figure, a difference shows just when it counts" (
   expect_differences_to_show(Figure.wearing(worn), feature, mode)
 }
 
+fn every_outfit(features: [Feature]) -> List<List<Part>> {
+  var outfits: List<List<Part>> = [[]]
+  for feature in features {
+    outfits = outfits.flat_map(worn => feature.parts().map(part => worn + [part]))
+  }
+
+  outfits
+}
+
+// Several parts together could hide a difference that none of them hides alone.
+test "in every mix of parts that overlap, a difference shows" {
+  set_time_limit(120s)
+  overlapping: List<List<Feature>> = [
+    [:hat, :badge, :hat_color],
+    [:hat, :earrings, :scarf, :knit, :scarf_color],
+    [:hat, :glasses, :eyes, :skin_color],
+    [:mouth, :scarf, :knit, :skin_color, :scarf_color],
+    [:parcel, :paper, :ribbon, :topper, :paper_color, :ribbon_color],
+    [:parcel, :fastening, :hem, :coat_color],
+    [:hem, :stockings, :shoes],
+  ]
+
+  mode = each(Mode.all)
+  var looks = List<Look>()
+  for worn in every_outfit(each(overlapping)) { looks.push_unique(Figure.wearing(worn).look(mode)) }
+
+  pictures = looks.map(look => paint(portrait(look, mode)))
+  for j in 0..looks.size {
+    for i in 0..j {
+      if distance(looks[i], looks[j]) == 1 {
+        expect noticeable_square_mm(pictures[i], pictures[j]) >= 1.0
+      }
+    }
+  }
+}
+
 test "a cover would hide its detail completely, even if that were drawn" {
   cover = each(Part.all)
   feature = cover.covers else return
