@@ -43,6 +43,9 @@ fn save(puzzle: Puzzle, folder: Path) {
   key_file: Path = "{folder}/twins-{puzzle.recipe.seed}-key.svg"
   io.make_folders(folder)
 
+  // Another run may be saving this seed with other options, under the same two names.
+  _lock = io.lock("{folder}/")
+
   // In this order, a run that's cut short can't leave a page with no key, or with another's key.
   io.remove(page_file)
   io.save(key_file, key_page(puzzle))

@@ -80,3 +80,7 @@ test "whatever fails while saving, a page always has its own key" with scenarios
     expect page.ends_with("</svg>\n") and key.ends_with("</svg>\n")
   })
 }
+
+test "two runs that save the same seed at once don't mix their pages and keys" with scenarios {
+  with_tool(() => scenarios.check_concurrent("-s 7 -n 12 --out book", "-s 7 -n 12 -b --out book"))
+}
