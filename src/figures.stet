@@ -75,7 +75,12 @@ pub fn Look.part(self, feature: Feature) -> Part? { @shown[Int(feature)] }
 
 pub fn Look.shows(self, part: Part) -> Bool { @part(part.feature) == part }
 
-pub fn Look.parts(self) -> List<Part> { @shown.filter_map(part => part) }
+pub fn Look.parts(self) -> List<Part> {
+  // A figure is drawn from this list, so it holds just the parts that the puzzle was judged by.
+  claim every part: Part { result.has(part) == (@part(part.feature) == part) }
+
+  @shown.filter_map(part => part)
+}
 
 fn differ_in(a: Look, b: Look, feature: Feature) -> Bool {
   a.part(feature) is some(ours) and b.part(feature) is some(theirs) and ours != theirs
@@ -103,6 +108,15 @@ pub proof fn what_counts(a: Figure, b: Figure, mode: Mode, feature: Feature) {
       and not is_covered(a, feature)
       and not is_covered(b, feature)
       and not (mode is :black_and_white and feature.is_color))
+}
+
+// Changing a figure's colors changes nothing on a black-and-white page.
+pub proof fn colors_dont_show(a: Figure, b: Figure) {
+  claim if every feature: Feature { feature.is_color or a.part(feature) == b.part(feature) } {
+    a.look(:black_and_white) == b.look(:black_and_white)
+  }
+
+  no_difference_means_the_same_look(a, b, :black_and_white)
 }
 
 // Ignoring covered details never makes twins of two figures that a reader could tell apart, as it

@@ -4,7 +4,13 @@ import ./figures { Look, Mode }
 import ./parts { Feature, Part }
 import ./shapes { Color, Shape }
 
-pub fn portrait(look: Look, mode: Mode) -> List<Shape> { Outfit { worn: look.parts() }.draw(mode) }
+pub fn portrait(look: Look, mode: Mode) -> List<Shape> {
+  claim if mode is :black_and_white {
+    every shape in result { shape.fill is none | some(:ink) | some(:white) }
+  }
+
+  Outfit { worn: look.parts() }.draw(mode)
+}
 
 // The parts to draw. A feature that has none here is left out.
 type Outfit { worn: List<Part> }

@@ -72,7 +72,12 @@ pub proof fn has_one_answer(puzzle: Puzzle, i: Int, j: Int) {
 
 // Returns none unless the figures make a fair puzzle, with its twins at these places.
 pub fn Puzzle.checked(recipe: Recipe, lineup: [Figure], twins: (Int, Int)) -> Puzzle? {
-  claim if result is some(puzzle) { puzzle.recipe == recipe }
+  claim if result is some(puzzle) { puzzle.recipe == recipe and puzzle.twins == twins }
+
+  // The crowd is judged by what this page shows of it.
+  claim if result is some(puzzle) {
+    puzzle.crowd == lineup.map(figure => figure.look(recipe.mode))
+  }
 
   crowd = lineup.map(figure => figure.look(recipe.mode))
   if crowd.size != recipe.size or not (0 <= twins.0 < twins.1 < crowd.size) { return none }
