@@ -44,3 +44,27 @@ test "an impostor isn't made by changing someone's skin" {
     expect not differences(puzzle.crowd[puzzle.twins.0], puzzle.crowd[place]).has(:skin_color)
   }
 }
+
+test "a page uses at most four parts for a feature, or three if it's under forty" (recipe: Recipe) {
+  crowd = make_puzzle(recipe).crowd
+  most = if recipe.size < 40 { 3 } else { 4 }
+  for feature in Feature.all {
+    expect feature.parts().count(part => crowd.any(look => look.shows(part))) <= most
+  }
+}
+
+test "an impostor more often has a small change than a new hat or a new coat color" {
+  var changes = List<Feature>()
+  for seed in 0..100 {
+    puzzle = make_puzzle(Recipe { seed: u64(seed) })
+    for place in puzzle.impostors() {
+      changes += differences(puzzle.crowd[puzzle.twins.0], puzzle.crowd[place])
+    }
+  }
+
+  for small in [Feature.badge, :ribbon, :hem, :shoes] {
+    for large in [Feature.hat, :coat_color] {
+      expect changes.count(change => change == small) > 2 * changes.count(change => change == large)
+    }
+  }
+}

@@ -27,7 +27,8 @@ pub fn between(text: Str, start: Str, end: Str) -> Text {
 
 pub fn is_black_and_white(sheet: Str) -> Bool {
   others = sheet.replace("#000000", "").replace("#ffffff", "").replace("#clip", "")
-  not others.contains("#")
+  paints = viewer.marks_on(sheet).flat_map(mark => [mark.style.fill, mark.style.stroke])
+  not others.contains("#") and paints.all(paint => paint is "none" | "#000000" | "#ffffff")
 }
 
 // A viewer shows nothing of an SVG file whose tags don't pair up.
