@@ -1,4 +1,4 @@
-import ./canvas { changed_pixels, paint }
+import ./canvas { can_tell_apart, changed_pixels, paint }
 import ./casting { make_puzzle }
 import ./figures { Figure, distance }
 import ./portraits { portrait }
@@ -161,8 +161,7 @@ test "a key circles each twin alone, and its notes fit below the crowd" (recipe:
 // A ring has to show on white paper, and mustn't hide what's inside it.
 fn is_clear_ring(mark: viewer.Mark) -> Bool {
   style = mark.style
-  is_dark = style.stroke == Color.ink.hex or style.stroke == Color.marker.hex
-  is_dark
+  Color.all.any(color => color.hex == style.stroke and can_tell_apart(color, :white))
     and style.stroke_width >= shapes.line_width
     and style.opacity == 1.0
     and style.fill == "none"

@@ -1,7 +1,7 @@
 // Reads back what a sheet shows.
 import ./art
 import ./shapes { Color, Shape, line_width }
-import ./viewer { Bounds, Mark, a4 }
+import ./viewer { Bounds, Mark, Style, a4, units_per_mm }
 
 // No page draws its figures smaller than this, as sheets.tests checks.
 pub const smallest_scale = 0.48
@@ -82,7 +82,7 @@ pub fn box_of(figure: [Mark]) -> Bounds {
 // painted over it.
 pub fn expect_nothing_hidden(marks: [Mark]) {
   lines = marks.filter(mark => mark.form is :words(_, _, _))
-  expect lines.all(line => line.style.fill == "#000000" and line.style.opacity == 1.0)
+  expect lines.filter(line => not is_legible(line.style)) == []
 
   boxes = figure_marks(marks).map(figure => box_of(figure)) + lines.map(line => line.bounds())
   for at, box in boxes {
@@ -92,4 +92,11 @@ pub fn expect_nothing_hidden(marks: [Mark]) {
 
   first = marks.find_where(mark => mark.style.classes.has("figure")) else panic("there's no crowd")
   expect marks[first..].all(mark => mark.style.classes.has("figure") or mark.form is not :shape(_))
+}
+
+// A figure's number shrinks with its figure, so it may be smaller than a sentence.
+fn is_legible(style: Style) -> Bool {
+  size_mm = style.font_size * style.transform.y_scale / units_per_mm
+  least_mm = if style.classes.has("figure") { 1.0 } else { 2.5 }
+  style.fill == "#000000" and style.opacity == 1.0 and size_mm >= least_mm
 }

@@ -11,6 +11,7 @@ test "the page numbers every figure, and draws only the twins alike" {
   puzzle = make_puzzle(recipe)
   page = puzzle_page(puzzle)
   expect tags_pair_up(page)
+  expect page.contains(">Only two of these {recipe.size} gift bearers ")
 
   printed = figures_on(page)
   expect printed.size == recipe.size
