@@ -6,6 +6,8 @@
 - **Which impostors are "the closest"?** We take them to be all the near matches of the twins.
 - **Does a page always have forty figures?** Forty is the default, and 12 to 120 are allowed. A smaller crowd has little room to keep every part common, and in a larger one the details get too small to see on A4.
 - **How many differences still make a near match?** We allow 1 to 5. Six would change over a third of a black-and-white figure.
+- **How small a difference can still be seen?** The spec gives no size. We ask that a square millimeter in all changes on A4, by 0.1 or more in the Oklab color space. The smallest is a wink on a page of 120, which only just meets that.
+- **Must a color page suit color-blind readers?** We say no: a red coat and a green one count as different. The black-and-white page suits them.
 
 ## Rules that must always hold
 1. Exactly one pair of figures looks the same.
@@ -21,3 +23,5 @@
 - The seed and the options together choose the puzzle, so a seed's black-and-white page isn't its color page with the color taken out.
 - A page uses at most four parts for each feature, and a page of fewer than forty figures uses two or three.
 - A black-and-white page has only black and white. Its key also has gray, to fade the figures that don't matter.
+- The key's "left" and "right" are the reader's, and not the figure's.
+- Runs that save to the same folder take turns, so one may wait for another.

@@ -34,7 +34,11 @@ A figure has one part for each of 22 features, six of which are colors. Earflaps
 **Proved,** given the catalog's word on which features are colors and what covers what:
 - A feature counts as a difference just when the two parts differ, neither is covered, and it isn't a color on a black-and-white page.
 - Two figures have no difference just when they show the same parts.
-- The list of impostors holds just the twins' near matches, and the list of an impostor's mistakes holds just its differences from them. Putting those lists on the key is only tested.
+- The list of parts that a figure is drawn from holds just those that show.
+- In black and white, figures that differ only in color show the same parts, and a figure's shapes are filled only with ink or white.
+- The list of impostors holds just the twins' near matches, and the list of an impostor's mistakes holds just its differences from them. Each mistake gives the part that the impostor shows, and the part that both twins show in its place.
+
+The proofs stop at those lists of parts and shapes. How the parts look, and what's written on the page and the key, is only tested.
 
 **Checked on every run,** by a check that's proved to let no other puzzle through:
 - Exactly one pair shows the same parts, and they don't have consecutive numbers.
@@ -44,7 +48,11 @@ A figure has one part for each of 22 features, six of which are colors. Earflaps
 
 **Only tested:**
 - The search finds a fair puzzle, and over many pages the twins' parts are about as common as anyone's.
-- The drawings agree with the catalog. Tests paint them, to see that each difference changes enough pixels to notice, and that each cover hides all of its detail.
-- The SVG shows the checked crowd, with no figures overlapping, and no color in black-and-white mode.
-- The key marks the right figures, and words its notes rightly.
-- A failure while saving never leaves a page without its own key.
+- Each difference can be seen. Tests paint the figures, and expect a square millimeter to change plainly in color, at its size on a page of 120. They try every pair of parts, and every mix within seven groups of features that overlap, but not every whole figure.
+- Each cover hides all of its detail.
+- The key's words fit the pictures. src/art.tests gives each name a rough shape or a range of colors, which tells that part from the others for its feature. Whether a star is a good star still takes a person to judge.
+- The SVG paints just those figures, with their patterns clipped, and has no color in black-and-white mode. At every crowd size, no figure is covered or off the paper.
+- The key circles the twins, rings just the impostors' mistakes, and words its notes rightly. Whether its text fits is judged by an estimate of the letters' width.
+- Neither a failure while saving nor a second run at the same time leaves a page without its own key.
+
+The tests paint with src/canvas.tests and read SVG with src/viewer.tests, so none of them tries a real browser or printer. A new part needs its name described in src/art.tests.
