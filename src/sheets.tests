@@ -33,6 +33,14 @@ test "a viewer paints each figure's portrait, with every pattern clipped" (recip
   }
 }
 
+test "a page keeps its patterns when it follows another in one document" {
+  first = puzzle_page(make_puzzle(Recipe { seed: 1, size: 12, mode: :black_and_white }))
+  puzzle = make_puzzle(Recipe { seed: 2, size: 12, mode: :black_and_white })
+  for place, marks in figure_marks(marks_on(puzzle_page(puzzle), after: first)) {
+    expect shapes_of(marks) == portrait(puzzle.crowd[place], :black_and_white)
+  }
+}
+
 test "on a page of any size, each figure is uncovered, large enough and above its number" {
   set_time_limit(120s)
   size = each(12..=120)

@@ -27,12 +27,16 @@ pub data Bounds { left: F64 = 0.0, top: F64 = 0.0, right: F64, bottom: F64 }
 pub const units_per_mm = 4.0
 pub const a4 = Bounds { right: 210.0 * units_per_mm, bottom: 297.0 * units_per_mm }
 
-// Later marks are painted over earlier ones.
-pub fn marks_on(sheet: Str) -> List<Mark> {
-  (picture, some(definitions)) = sheet.cut_text("<defs>") else panic("there are no definitions")
-  clips = clipping_paths(definitions)
+// Later marks are painted over earlier ones. If the sheet comes `after` another in one document,
+// an id that both of them define has the other's meaning.
+pub fn marks_on(sheet: Str, after: Str? = none) -> List<Mark> {
+  var clips = clipping_paths(sheet)
+  if after is some(earlier) {
+    for url, outline in clipping_paths(earlier) { clips[url] = outline }
+  }
+
   var marks = List<Mark>(), open: List<Style> = [Style {}]
-  for tag in tags_in(picture) {
+  for tag in tags_in(sheet.cut_text("<defs>").0) {
     if tag.name.starts_with("/") {
       _ = open.pop()
       continue
@@ -132,7 +136,8 @@ fn Transform.apply(edit self, steps: Str) {
 fn number(text: Str) -> F64 { text.to_float() else panic("not a number") }
 
 // Returns each path by the URL that refers to it.
-fn clipping_paths(definitions: Str) -> Map<Text, Outline> {
+pub fn clipping_paths(sheet: Str) -> Map<Text, Outline> {
+  definitions = sheet.cut_text("<defs>").1 else panic("there are no definitions")
   listed = definitions.strip_suffix("</defs>\n</svg>\n") else panic("the definitions aren't last")
   var paths = Map<Text, Outline>()
   for tags in tags_in(listed).chunks(3) {
