@@ -62,7 +62,7 @@ pub fn key_page(puzzle: Puzzle) -> Text {
   crowd_height = body.height - note_height * (impostors.size + 1)
   scale = (F64(crowd_height) / F64(body.height)).to_fixed(3)
   shrink = "translate({middle} {body.top}) scale({scale}) translate({-middle} {-body.top})"
-  var pen = Pen.new()
+  var pen = sheets.pen_for(puzzle.recipe)
   crowd: Html = "<g transform='{shrink}'>\n{marked_crowd(puzzle, edit pen)}</g>\n"
 
   answer = "The twins are {number(first)} and {number(second)}."

@@ -66,9 +66,10 @@ pub fn for_mode(drawing: [Shape], mode: Mode) -> List<Shape> {
 }
 
 // Writes the shapes of one SVG file, and remembers the clipping paths that they refer to.
-pub type Pen { clips: List<Outline> }
+pub type Pen { series: u64, clips: List<Outline> }
 
-pub fn Pen.new() -> Pen { Pen { clips: [] } }
+// `series` goes in every id, to keep it apart from those of other pictures in the same document.
+pub fn Pen.new(series: u64) -> Pen { Pen { series, clips: [] } }
 
 // Later shapes are painted over earlier ones.
 pub fn Pen.draw(edit self, drawing: [Shape]) -> Html {
@@ -80,14 +81,14 @@ pub fn Pen.draw(edit self, drawing: [Shape]) -> Html {
 pub fn Pen.clip(edit self, picture: Html, outline: Outline) -> Html {
   @clips.push_unique(outline)
   id = @clips.find(outline) else panic("the outline was just added")
-  "<g clip-path='url(#clip{id})'>{picture}</g>"
+  "<g clip-path='url(#clip{@series}-{id})'>{picture}</g>"
 }
 
 // The file has to include this, so call it after the last `draw`.
 pub fn Pen.definitions(self) -> Html {
   var paths = List<Html>()
   for id, outline in @clips {
-    paths.push("<clipPath id='clip{id}'>{outline.element("none", "none")}</clipPath>")
+    paths.push("<clipPath id='clip{@series}-{id}'>{outline.element("none", "none")}</clipPath>")
   }
 
   "<defs>{paths}</defs>"
@@ -108,7 +109,7 @@ pub fn Outline.element(self, fill: Str, stroke: Str) -> Html {
 }
 
 test "shapes are written in the order that they're painted" {
-  var pen = Pen.new()
+  var pen = Pen.new(7)
   expect pen.draw([circle(:red, 1, 2, 3).without_ink(), line("M0 0 L5 5")])
     .text()
     .contains(
@@ -118,11 +119,11 @@ test "shapes are written in the order that they're painted" {
 }
 
 test "a pattern is clipped to its shape, and equal shapes share a clip" {
-  var pen = Pen.new()
+  var pen = Pen.new(7)
   ball = circle(:red, 5, 5, 4).printed_with([line("M0 0 L9 9")])
   first = pen.draw(ball)
-  expect first.text().contains("<g clip-path='url(#clip0)'><path d='M0 0 L9 9'")
+  expect first.text().contains("<g clip-path='url(#clip7-0)'><path d='M0 0 L9 9'")
   expect pen.draw(ball).text() == first.text()
-  expect pen.definitions().text().count("<clipPath id='clip0'><ellipse cx='5'") == 1
-  expect not pen.definitions().text().contains("clip1")
+  expect pen.definitions().text().count("<clipPath id='clip7-0'><ellipse cx='5'") == 1
+  expect not pen.definitions().text().contains("clip7-1")
 }

@@ -1,4 +1,5 @@
 // An A4 sheet with a crowd on it, and the puzzle page. Four units are a millimeter.
+import fnv
 import markup
 import ./art
 import ./figures { Mode }
@@ -13,7 +14,7 @@ pub const middle = body.left + body.width / 2
 
 pub fn puzzle_page(puzzle: Puzzle) -> Text {
   places = layout.arrange(puzzle.recipe.size, body)
-  var pen = Pen.new(), content: List<Html> = [snow(places, body, puzzle.recipe.mode)]
+  var pen = pen_for(puzzle.recipe), content: List<Html> = [snow(places, body, puzzle.recipe.mode)]
   for place, figure in draw_crowd(puzzle, edit pen) {
     content.push(numbered(figure, places, place))
   }
@@ -21,6 +22,9 @@ pub fn puzzle_page(puzzle: Puzzle) -> Text {
   task = "Only two of these {puzzle.recipe.size} gift bearers are exactly alike. Can you find them?"
   sheet(puzzle.recipe, "Find the Twins", task, content, pen)
 }
+
+// A page and its key both begin by drawing the crowd, so the ids that they share mean the same.
+pub fn pen_for(recipe: Recipe) -> Pen { Pen.new(fnv.hash_64(describe(recipe))) }
 
 pub fn draw_crowd(puzzle: Puzzle, edit pen: Pen) -> List<Html> {
   puzzle.crowd.map(look => pen.draw(portrait(look, puzzle.recipe.mode)))
