@@ -45,6 +45,14 @@ test "an impostor isn't made by changing someone's skin" {
   }
 }
 
+test "a chance look-alike from another family isn't an impostor by its skin" {
+  (seed, size) = each((24, 24), (70, 70), (1023, 23))
+  puzzle = make_puzzle(Recipe { seed: u64(seed), size, differences: 5 })
+  for place in puzzle.impostors() {
+    expect not differences(puzzle.crowd[puzzle.twins.0], puzzle.crowd[place]).has(:skin_color)
+  }
+}
+
 test "a page uses at most four parts for a feature, or three if it's under forty" (recipe: Recipe) {
   crowd = make_puzzle(recipe).crowd
   most = if recipe.size < 40 { 3 } else { 4 }
