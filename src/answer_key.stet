@@ -45,6 +45,11 @@ fn spoilers_at(puzzle: Puzzle, place: Int) -> List<Spoiler> {
       and twins_show(puzzle, spoiler.instead_of)
   }
 
+  // The key never says that someone's skin is what's wrong with them.
+  claim if puzzle.impostors().has(place) {
+    every spoiler in result { spoiler.has.feature != :skin_color }
+  }
+
   // Every difference is named, and only once.
   claim result.map(spoiler => spoiler.has.feature)
     == differences(puzzle.crowd[place], puzzle.crowd[puzzle.twins.0])

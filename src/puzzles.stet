@@ -29,9 +29,18 @@ pub type Puzzle {
   // The twins look the same, and any other two figures have at least the chosen differences.
   claim @crowd[@twins.0] == @crowd[@twins.1]
   claim are_apart(@crowd, @twins, @recipe.differences)
-  // Everyone has a near match, even the twins.
+  // Everyone has a near match with the same skin, even the twins.
   claim every look in @crowd {
-    any other in @crowd { distance(look, other) == @recipe.differences }
+    any other in @crowd {
+      distance(look, other) == @recipe.differences
+        and look.part(:skin_color) == other.part(:skin_color)
+    }
+  }
+  // No impostor is told from the twins by its skin.
+  claim every other in @crowd {
+    if distance(@crowd[@twins.0], other) == @recipe.differences {
+      other.part(:skin_color) == @crowd[@twins.0].part(:skin_color)
+    }
   }
   claim 3 <= @crowd.count(other => distance(@crowd[@twins.0], other) == @recipe.differences) <= 6
   // A part that shows at all shows on at least four figures, and on at least one in eight.
