@@ -96,6 +96,7 @@ pub fn Puzzle.checked(recipe: Recipe, lineup: [Figure], twins: (Int, Int)) -> Pu
     and others_are_apart(crowd, twins, recipe.differences)
     and all_have_near_matches(crowd, recipe.differences)
     and has_impostors(crowd, crowd[twins.0], recipe.differences)
+    and impostors_share_skin(crowd, crowd[twins.0], recipe.differences)
     and nothing_is_rare(crowd)
   if is_fair { Puzzle { recipe, crowd, twins } } else { none }
 }
@@ -113,12 +114,20 @@ fn others_are_apart(crowd: [Look], twins: (Int, Int), differences: Int) -> Bool 
 }
 
 fn all_have_near_matches(crowd: [Look], differences: Int) -> Bool {
-  crowd.all(look => crowd.any(other => distance(look, other) == differences))
+  crowd.all(
+    look => crowd.any(other => distance(look, other) == differences and share_skin(look, other))
+  )
 }
 
 fn has_impostors(crowd: [Look], twin: Look, differences: Int) -> Bool {
   min_impostors <= crowd.count(other => distance(twin, other) == differences) <= max_impostors
 }
+
+fn impostors_share_skin(crowd: [Look], twin: Look, differences: Int) -> Bool {
+  crowd.all(other => distance(twin, other) != differences or share_skin(twin, other))
+}
+
+fn share_skin(a: Look, b: Look) -> Bool { a.part(:skin_color) == b.part(:skin_color) }
 
 fn nothing_is_rare(crowd: [Look]) -> Bool {
   claim if result {

@@ -69,6 +69,17 @@ test "a figure with no near match is refused" {
   expect check_with(extras + winkers + [loner]) is none
 }
 
+test "a figure that differs in skin can't be an impostor, or anyone's only near match" {
+  mixes: List<List<Part>> = [[:crown], [:laugh], [:skates], [:crown, :laugh], [:crown, :skates]]
+  tanned = mixes.map(worn => worn + [Part.tan_skin])
+  twin: List<List<Part>> = [[]]
+  impostor: List<Part> = [:tan_skin]
+  loner: List<Part> = [:tan_skin, :laugh, :curly_shoes]
+  expect check_with(twin + tanned) is not none
+  expect check_with(twin + tanned + [impostor]) is none
+  expect check_with(twin + tanned[..1] + tanned[2..] + [loner]) is none
+}
+
 test "the twins need three to six impostors" {
   count = each(0..9)
   crowd = List.filled(count, Figure.wearing([:wink]).look(:color))
