@@ -1,5 +1,5 @@
 // These tests run the real main on a simulated machine.
-import server/scenarios { CommandResult, read_file, run_command }
+import server/scenarios { CommandResult, main_host, read_file, run_command }
 import ./reading { between }
 
 fn with_tool(scene: fn()) {
@@ -67,6 +67,16 @@ test "a folder that can't be made is reported" with scenarios {
     refusal = run_command("-n 12 --out taken")
     expect refusal.exit_code == 3 and refusal.stdout == "" and refusal.stderr.contains("taken")
     expect read_file("taken") == "a"
+  })
+}
+
+test "a full disk doesn't cost the page that was saved before" with scenarios {
+  with_tool(() => {
+    expect run_command("-s 7 -n 12 --out book").exit_code == 0
+    main_host().edit_disk((edit disk) => { disk.free_bytes = 0 })
+    expect run_command("-s 7 -n 13 --out book").exit_code == 3
+    expect read_file("book/twins-7.svg") == page_for(Recipe { seed: 7, size: 12 })
+    expect read_file("book/twins-7-key.svg") == key_for(Recipe { seed: 7, size: 12 })
   })
 }
 
