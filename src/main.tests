@@ -1,4 +1,6 @@
 // These tests run the real main on a simulated machine.
+import file_details
+import system { FakeDisk }
 import server/scenarios { CommandResult, main_host, read_file, run_command }
 import ./reading { between }
 
@@ -78,6 +80,36 @@ test "a full disk doesn't cost the page that was saved before" with scenarios {
     expect read_file("book/twins-7.svg") == page_for(Recipe { seed: 7, size: 12 })
     expect read_file("book/twins-7-key.svg") == key_for(Recipe { seed: 7, size: 12 })
   })
+}
+
+type Obstacle = free_bytes(Int) | read_only(Text) | folder(Text) | link(Text)
+
+test "a save that's refused, for either file or for want of room, changes nothing"
+    with Fs, Disk, FileInfo, FileControl = FakeDisk.new() {
+  recipe = Recipe { seed: 7, size: 12 }
+  (page, key) = (page_for(recipe), key_for(recipe))
+  names: List<Text> = ["twins-7.svg", "twins-7-key.svg"]
+  rooms = [0, 1, page.size, key.size, page.size + key.size - 1]
+  obstacles = rooms.map(room => Obstacle.free_bytes(room))
+    + names.flat_map(name => [Obstacle.read_only(name), :folder(name), :link(name)])
+
+  for name in names { Fs.files["book/{name}"] = copy "an earlier {name}".bytes }
+  match each(obstacles) {
+    :free_bytes(room) => Fs.free_bytes = room
+    :read_only(name) => file_details.chmod("book/{name}", 0o444)
+    :folder(name) => {
+      io.remove("book/{name}")
+      io.make_folders("book/{name}/inside")
+    }
+    :link(name) => {
+      io.rename("book/{name}", "book/moved.svg")
+      file_details.make_symlink("moved.svg", "book/{name}")
+    }
+  }
+
+  before = copy Fs.files
+  expect save(casting.make_puzzle(recipe), "book") fails io.Error { .. }
+  expect Fs.files == before
 }
 
 test "whatever fails while saving, a page always has its own key" with scenarios {
