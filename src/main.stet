@@ -1,4 +1,5 @@
 import cli
+import file_changes
 import io
 import ./answer_key { key_page }
 import ./casting
@@ -38,19 +39,36 @@ fn Options.recipe(self) -> Recipe {
   }
 }
 
-fn save(puzzle: Puzzle, folder: Path) {
-  page_file: Path = "{folder}/twins-{puzzle.recipe.seed}.svg"
-  key_file: Path = "{folder}/twins-{puzzle.recipe.seed}-key.svg"
-  io.make_folders(folder)
+fn page_name(seed: u64) -> Text { "twins-{seed}.svg" }
+
+fn key_name(seed: u64) -> Text { "twins-{seed}-key.svg" }
+
+fn save(puzzle: Puzzle, path: Path) {
+  folder = io.Folder.open_or_create(path)
 
   // Another run may be saving this seed with other options, under the same two names.
-  _lock = io.lock("{folder}/")
+  _lock = folder.lock()
 
-  // In this order, a run that's cut short can't leave a page with no key, or with another's key.
-  io.remove(page_file)
-  io.save(key_file, key_page(puzzle))
-  io.save(page_file, puzzle_page(puzzle))
-  io.write_stdout("{page_file}\n{key_file}\n")
+  save_pair(puzzle, folder)
+  seed = puzzle.recipe.seed
+  io.write_stdout("{path}/{page_name(seed)}\n{path}/{key_name(seed)}\n")
+}
+
+// Both files are written before any earlier one is touched. Then the old page goes, the key takes
+// its place, and the page comes last, so that a run that's cut short can't leave a page with no
+// key, or with another's key.
+fn save_pair(puzzle: Puzzle, folder: io.Folder) {
+  seed = puzzle.recipe.seed
+  options = file_changes.SaveOptions { mode: 0o666 }
+
+  // Each batch puts its file in place as its block ends.
+  file_changes.save_many((edit last) => {
+    last.stage(folder, page_name(seed), options, add => add(puzzle_page(puzzle)))
+    file_changes.save_many((edit first) => {
+      first.stage(folder, key_name(seed), options, add => add(key_page(puzzle)))
+      folder.remove(page_name(seed))
+    })
+  })
 }
 
 fn run(options: Options) {
