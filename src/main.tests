@@ -64,6 +64,15 @@ test "--out saves a page with its key, and replaces an earlier pair" with scenar
   })
 }
 
+test "a random seed doesn't replace a page that has it already" with scenarios {
+  with_tool(() => {
+    expect run_command("-s 7 -n 12 --out book").exit_code == 0
+    Random.below.answer_next(7)
+    expect run_command("-n 13 --out book").exit_code == 0
+    expect read_file("book/twins-7.svg") == page_for(Recipe { seed: 7, size: 12 })
+  })
+}
+
 test "a folder that can't be made is reported" with scenarios {
   with_tool(() => {
     refusal = run_command("-n 12 --out taken")
