@@ -1,7 +1,8 @@
 // These tests run the real main on a simulated machine.
 import file_details
 import system { FakeDisk }
-import server/scenarios { CommandResult, main_host, read_file, run_command }
+import tasks
+import server/scenarios { CommandResult, main_host, read_file, run_command, write_file }
 import ./reading { between }
 
 fn with_tool(scene: fn()) {
@@ -70,6 +71,43 @@ test "a random seed doesn't replace a page that has it already" with scenarios {
     Random.below.answer_next(7)
     expect run_command("-n 13 --out book").exit_code == 0
     expect read_file("book/twins-7.svg") == page_for(Recipe { seed: 7, size: 12 })
+  })
+}
+
+// Draws the same number every time.
+type LoadedDie {}
+
+LoadedDie is Random {
+  fn below(self, _n: Int) -> Int { 0 }
+
+  fn bytes(self, n: Int) -> List<u8> { Random.bytes(n) }
+}
+
+fn unlucky_main() -> u8 {
+  with Random = LoadedDie {} { main() }
+}
+
+test "runs with no seed only add pages, even at once and whatever is in the folder" (
+  is_taken: [Bool; 6],
+) with scenarios {
+  names = [0, 1, 2].flat_map(seed => ["book/twins-{seed}.svg", "book/twins-{seed}-key.svg"])
+  scenarios.run(unlucky_main, autostart: false, () => {
+    for at, name in names {
+      if is_taken[at] { write_file(name, "earlier") }
+    }
+
+    sizes = [12, 13]
+    runs = tasks.map(sizes, size => run_command("-n {size} --out book"))
+    for at, size in sizes {
+      [page, key] = runs[at].stdout.lines() else panic("two names weren't printed")
+      seed = between(page, "twins-", ".svg").to_u64() else panic("the name has no seed")
+      expect read_file(page) == page_for(Recipe { seed, size })
+      expect read_file(key) == key_for(Recipe { seed, size })
+    }
+
+    for at, name in names {
+      if is_taken[at] { expect read_file(name) == "earlier" }
+    }
   })
 }
 
