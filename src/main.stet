@@ -30,9 +30,18 @@ Options is cli.Cli {
 // A number that the program picks is kept short, so that it's easy to copy from a printed page.
 const random_seeds = 1_000_000
 
-fn Options.recipe(self) -> Recipe {
+fn random_seed() -> u64 { u64(Random.below(random_seeds)) }
+
+// Picks a seed that has no page or key in the folder yet.
+fn unused_seed(folder: io.Folder) -> u64 {
+  var seed = random_seed()
+  while folder.exists(page_name(seed)) or folder.exists(key_name(seed)) { seed += 1 }
+  seed
+}
+
+fn Options.recipe(self, seed: u64) -> Recipe {
   Recipe {
-    seed: @seed else u64(Random.below(random_seeds)),
+    seed,
     size: @figures,
     differences: @differences,
     mode: if @black_and_white { :black_and_white } else { :color },
@@ -43,14 +52,14 @@ fn page_name(seed: u64) -> Text { "twins-{seed}.svg" }
 
 fn key_name(seed: u64) -> Text { "twins-{seed}-key.svg" }
 
-fn save(puzzle: Puzzle, path: Path) {
+fn save(options: Options, path: Path) {
   folder = io.Folder.open_or_create(path)
 
-  // Another run may be saving this seed with other options, under the same two names.
+  // Another run may be picking the same seed, or saving it with other options.
   _lock = folder.lock()
 
-  save_pair(puzzle, folder)
-  seed = puzzle.recipe.seed
+  seed = options.seed else unused_seed(folder)
+  save_pair(casting.make_puzzle(options.recipe(seed)), folder)
   io.write_stdout("{path}/{page_name(seed)}\n{path}/{key_name(seed)}\n")
 }
 
@@ -72,10 +81,10 @@ fn save_pair(puzzle: Puzzle, folder: io.Folder) {
 }
 
 fn run(options: Options) {
-  puzzle = casting.make_puzzle(options.recipe())
   if options.out is some(folder) {
-    save(puzzle, folder.path())
+    save(options, folder.path())
   } else {
+    puzzle = casting.make_puzzle(options.recipe(options.seed else random_seed()))
     io.write_stdout(if options.key { key_page(puzzle) } else { puzzle_page(puzzle) })
   }
 }

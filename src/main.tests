@@ -155,7 +155,10 @@ test "a save that's refused, for either file or for want of room, changes nothin
   }
 
   before = copy Fs.files
-  expect save(casting.make_puzzle(recipe), "book") fails io.Error { .. }
+  expect save_pair(casting.make_puzzle(recipe), io.Folder.open_to_edit("book")) fails io.Error {
+    ..,
+  }
+
   expect Fs.files == before
 }
 
