@@ -15,7 +15,7 @@ Makes a page for an activity book: a crowd of cartoon gift bearers, only two of 
 | `-n`, `--figures N` | How many figures there are: 12 to 120, and 40 by default |
 | `-d`, `--differences N` | How many details set a figure apart from its near match: 1 (the default, and the hardest) to 5 |
 | `-b`, `--black-and-white` | Line art, in which no difference depends on color |
-| `-o`, `--out FOLDER` | Saves `twins-SEED.svg` and `twins-SEED-key.svg` there, replacing any with those names |
+| `-o`, `--out FOLDER` | Saves `twins-SEED.svg` and `twins-SEED-key.svg` there. With `--seed` it replaces any with those names, and otherwise it picks a seed that the folder doesn't have |
 | `-k`, `--key` | Prints the key in place of the page. Give it the page's seed and options, which are at the page's foot |
 
 It exits with 1 if it finds no fair puzzle, 2 for a wrong option, and 3 if it can't write.
@@ -44,6 +44,7 @@ The proofs stop at those lists of parts and shapes. How the parts look, and what
 - Exactly one pair shows the same parts, and they don't have consecutive numbers.
 - Every figure has a near match at exactly the chosen number of differences, and only the twins are closer.
 - The twins have three to six impostors.
+- Every figure has a near match with its own skin, and no impostor's skin differs from the twins'.
 - A part that shows at all shows on at least four figures, and on at least one in eight.
 
 **Only tested:**
@@ -52,7 +53,9 @@ The proofs stop at those lists of parts and shapes. How the parts look, and what
 - Each cover hides all of its detail.
 - The key's words fit the pictures. src/art.tests gives each name a rough shape or a range of colors, which tells that part from the others for its feature. Whether a star is a good star still takes a person to judge.
 - The SVG paints just those figures, with their patterns clipped, and has no color in black-and-white mode. At every crowd size, no figure is covered or off the paper.
+- Pages and keys keep their patterns when several are pasted into one HTML document.
 - The key circles the twins, rings just the impostors' mistakes, and words its notes rightly. Whether its text fits is judged by an estimate of the letters' width.
 - Neither a failure while saving nor a second run at the same time leaves a page without its own key.
+- A run with no `--seed` replaces nothing. A save that has no room, or can't replace one of its two files, changes nothing. But a crash or a disk error just as the files are put in place can leave a key with no page, which the same command makes again.
 
 The tests paint with src/canvas.tests and read SVG with src/viewer.tests, so none of them tries a real browser or printer. A new part needs its name described in src/art.tests.
