@@ -65,6 +65,15 @@ test "--out saves a page with its key, and replaces an earlier pair" with scenar
   })
 }
 
+test "a seed's black-and-white page doesn't replace its color page" with scenarios {
+  with_tool(() => {
+    expect run_command("-s 5 -o book").exit_code == 0
+    expect run_command("-s 5 -b -o book").exit_code == 0
+    expect read_file("book/twins-5.svg") == page_for(Recipe { seed: 5 })
+    expect read_file("book/twins-5-key.svg") == key_for(Recipe { seed: 5 })
+  })
+}
+
 test "a random seed doesn't replace a page that has it already" with scenarios {
   with_tool(() => {
     expect run_command("-s 7 -n 12 --out book").exit_code == 0
