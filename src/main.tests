@@ -74,6 +74,33 @@ test "a seed's black-and-white page doesn't replace its color page" with scenari
   })
 }
 
+fn options_for(recipe: Recipe) -> Text {
+  mode = if recipe.mode is :black_and_white { " -b" } else { "" }
+  "-s {recipe.seed} -n {recipe.size} -d {recipe.differences}{mode}"
+}
+
+test "a folder keeps every puzzle that's saved in it, even at once" (a: Recipe, b: Recipe)
+    with scenarios {
+  set_time_limit(120s)
+  recipes = [
+    a,
+    Recipe { ..a, seed: b.seed },
+    Recipe { ..a, size: b.size },
+    Recipe { ..a, differences: b.differences },
+    Recipe { ..a, mode: b.mode },
+  ]
+
+  with_tool(() => {
+    runs = tasks.map(recipes, recipe => run_command("{options_for(recipe)} --out book"))
+    for at, recipe in recipes {
+      [page, key] = runs[at].stdout.lines() else panic("two names weren't printed")
+      puzzle = casting.make_puzzle(recipe)
+      expect read_file(page) == puzzle_page(puzzle)
+      expect read_file(key) == key_page(puzzle)
+    }
+  })
+}
+
 test "a random seed doesn't replace a page that has it already" with scenarios {
   with_tool(() => {
     expect run_command("-s 7 -n 12 --out book").exit_code == 0
