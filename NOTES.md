@@ -9,7 +9,7 @@
 - **How small a difference can still be seen?** The spec gives no size. We ask that a square millimeter in all changes on A4, by 0.1 or more in the Oklab color space. The smallest is a wink on a page of 120, which only just meets that.
 - **Must a color page suit color-blind readers?** We say no: a red coat and a green one count as different. On about half of the default pages, some pair differs only by red against green or pink against pale blue, so such a reader may see a second pair of twins. The black-and-white page suits them.
 - **May one twin stand right above the other?** We say yes, and only keep them from having consecutive numbers. It happens on about one default page in 25, and makes it easier.
-- **Should a seed alone name a puzzle?** We say no. So `--key` with an option left out prints another puzzle's key, and saving a seed with other options replaces its earlier page. Neither gives a warning.
+- **Should a seed alone name a puzzle?** We say no. So `--key` with an option left out prints another puzzle's key, and gives no warning.
 - **How small may the key's numbers be?** We allow 1 mm. On a key of 120 they're about 1.2 mm, and the rings are hard to make out.
 - **Must the notes fit in any font?** We count on Georgia or Times. In DejaVu Serif, the longest notes at five differences come within 2 mm of the paper's edge.
 
@@ -20,6 +20,7 @@
 4. No part is so rare that it gives the pair away.
 5. On a black-and-white page, no difference depends on color.
 6. The key circles the real twins, and says truly what spoils each of the closest impostors.
+7. Saving a puzzle never replaces a different puzzle whose name gives its options.
 
 ## Other rules
 - Where one figure covers a detail that the other shows, the cover is the one difference.
@@ -29,5 +30,6 @@
 - A page uses at most four parts for each feature, and a page of fewer than forty figures uses at most three.
 - A black-and-white page has only black and white. Its key also has gray, to fade the figures that don't matter.
 - The key's "left" and "right" are the reader's, and not the figure's.
+- A saved file is never renamed or inspected. So one from when names gave only the seed, such as a black-and-white `twins-5.svg`, is replaced by `-s 5`.
 - A page or a key that's read-only, or is a link, isn't replaced.
 - Runs that save to the same folder take turns, so one may wait for another.

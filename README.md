@@ -15,8 +15,10 @@ Makes a page for an activity book: a crowd of cartoon gift bearers, only two of 
 | `-n`, `--figures N` | How many figures there are: 12 to 120, and 40 by default |
 | `-d`, `--differences N` | How many details set a figure apart from its near match: 1 (the default, and the hardest) to 5 |
 | `-b`, `--black-and-white` | Line art, in which no difference depends on color |
-| `-o`, `--out FOLDER` | Saves `twins-SEED.svg` and `twins-SEED-key.svg` there. With `--seed` it replaces any with those names, and otherwise it picks a seed that the folder doesn't have |
+| `-o`, `--out FOLDER` | Saves the page and its key there. With `--seed` it replaces any files with their two names, and otherwise it picks a seed whose names are free |
 | `-k`, `--key` | Prints the key in place of the page. Give it the page's seed and options, which are at the page's foot |
+
+A file's name says which puzzle it is. After the seed comes `-nN` if the figures aren't 40, `-dN` if the differences aren't 1, `-b` for black and white, and `-key` for the key. So `-s 5` saves `twins-5.svg` and `twins-5-key.svg`, and `-s 5 -n 15 -d 3 -b` saves `twins-5-n15-d3-b.svg` and `twins-5-n15-d3-b-key.svg`.
 
 It exits with 1 if it finds no fair puzzle, 2 for a wrong option, and 3 if it can't write.
 
@@ -56,6 +58,7 @@ The proofs stop at those lists of parts and shapes. How the parts look, and what
 - Pages and keys keep their patterns when several are pasted into one HTML document.
 - The key circles the twins, rings just the impostors' mistakes, and words its notes rightly. Whether its text fits is judged by an estimate of the letters' width.
 - Neither a failure while saving nor a second run at the same time leaves a page without its own key.
+- No two puzzles share a file's name, and a save leaves every other file alone.
 - A run with no `--seed` replaces nothing. A save that has no room, or can't replace one of its two files, changes nothing. But a crash or a disk error just as the files are put in place can leave a key with no page, which the same command makes again.
 
 The tests paint with src/canvas.tests and read SVG with src/viewer.tests, so none of them tries a real browser or printer. A new part needs its name described in src/art.tests.

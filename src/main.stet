@@ -32,11 +32,11 @@ const random_seeds = 1_000_000
 
 fn random_seed() -> u64 { u64(Random.below(random_seeds)) }
 
-// Picks a seed that has no page or key in the folder yet.
-fn unused_seed(folder: io.Folder) -> u64 {
-  var seed = random_seed()
-  while folder.exists(page_name(seed)) or folder.exists(key_name(seed)) { seed += 1 }
-  seed
+// Picks a seed that has no page or key for these options in the folder yet.
+fn unused_seed(options: Options, folder: io.Folder) -> u64 {
+  var recipe = options.recipe(random_seed())
+  while folder.exists(page_name(recipe)) or folder.exists(key_name(recipe)) { recipe.seed += 1 }
+  recipe.seed
 }
 
 fn Options.recipe(self, seed: u64) -> Recipe {
@@ -48,34 +48,44 @@ fn Options.recipe(self, seed: u64) -> Recipe {
   }
 }
 
-fn page_name(seed: u64) -> Text { "twins-{seed}.svg" }
+// Gives the seed and each option that isn't the default, so that no two puzzles share a name.
+fn file_stem(recipe: Recipe) -> Text {
+  usual = Recipe { seed: recipe.seed }
+  var stem = "twins-{recipe.seed}"
+  if recipe.size != usual.size { stem.add("-n{recipe.size}") }
+  if recipe.differences != usual.differences { stem.add("-d{recipe.differences}") }
+  if recipe.mode is :black_and_white { stem.add("-b") }
+  stem
+}
 
-fn key_name(seed: u64) -> Text { "twins-{seed}-key.svg" }
+fn page_name(recipe: Recipe) -> Text { "{file_stem(recipe)}.svg" }
+
+fn key_name(recipe: Recipe) -> Text { "{file_stem(recipe)}-key.svg" }
 
 fn save(options: Options, path: Path) {
   folder = io.Folder.open_or_create(path)
 
-  // Another run may be picking the same seed, or saving it with other options.
+  // Another run may be picking the same seed, or saving the same puzzle.
   _lock = folder.lock()
 
-  seed = options.seed else unused_seed(folder)
-  save_pair(casting.make_puzzle(options.recipe(seed)), folder)
-  io.write_stdout("{path}/{page_name(seed)}\n{path}/{key_name(seed)}\n")
+  recipe = options.recipe(options.seed else unused_seed(options, folder))
+  save_pair(casting.make_puzzle(recipe), folder)
+  io.write_stdout("{path}/{page_name(recipe)}\n{path}/{key_name(recipe)}\n")
 }
 
 // Both files are written before any earlier one is touched. Then the old page goes, the key takes
 // its place, and the page comes last, so that a run that's cut short can't leave a page with no
 // key, or with another's key.
 fn save_pair(puzzle: Puzzle, folder: io.Folder) {
-  seed = puzzle.recipe.seed
+  recipe = puzzle.recipe
   options = file_changes.SaveOptions { mode: 0o666 }
 
   // Each batch puts its file in place as its block ends.
   file_changes.save_many((edit last) => {
-    last.stage(folder, page_name(seed), options, add => add(puzzle_page(puzzle)))
+    last.stage(folder, page_name(recipe), options, add => add(puzzle_page(puzzle)))
     file_changes.save_many((edit first) => {
-      first.stage(folder, key_name(seed), options, add => add(key_page(puzzle)))
-      folder.remove(page_name(seed))
+      first.stage(folder, key_name(recipe), options, add => add(key_page(puzzle)))
+      folder.remove(page_name(recipe))
     })
   })
 }

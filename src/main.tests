@@ -3,6 +3,7 @@ import file_details
 import system { FakeDisk }
 import tasks
 import server/scenarios { CommandResult, main_host, read_file, run_command, write_file }
+import ./figures { Mode }
 import ./reading { between }
 
 fn with_tool(scene: fn()) {
@@ -54,14 +55,39 @@ test "--key prints the key of a page that's named by its seed" with scenarios {
   })
 }
 
-test "--out saves a page with its key, and replaces an earlier pair" with scenarios {
+// Expects a run to save just what the same options print, and to leave every other file alone.
+fn expect_save(options: Str, stem: Str) {
+  (page, key) = ("book/{stem}.svg", "book/{stem}-key.svg")
+  var expected = main_host().edit_disk((edit disk) => disk.files)
+  expected[page] = run_command(options).stdout.into_bytes()
+  expected[key] = run_command("{options} --key").stdout.into_bytes()
+  expect run_command("{options} --out book") == CommandResult { stdout: "{page}\n{key}\n" }
+  expect main_host().edit_disk((edit disk) => disk.files) == expected
+}
+
+test "a file's name gives its seed, and each option that isn't the default" with scenarios {
   with_tool(() => {
-    names = "book/twins-7.svg\nbook/twins-7-key.svg\n"
-    for size in [12, 13] {
-      expect run_command("-s 7 -n {size} --out book") == CommandResult { stdout: names }
-      expect read_file("book/twins-7.svg") == page_for(Recipe { seed: 7, size })
-      expect read_file("book/twins-7-key.svg") == key_for(Recipe { seed: 7, size })
-    }
+    expect_save("-s 5", "twins-5")
+    expect_save("-s 5 -b", "twins-5-b")
+    expect_save("-b -d 3 -n 15 -s 5", "twins-5-n15-d3-b")
+    expect_save("--seed 5 --figures 40 --differences 1", "twins-5")
+    expect_save("-s 1 -n 120", "twins-1-n120")
+    expect_save("-s 24 -d 5", "twins-24-d5")
+    expect_save("-s 21", "twins-21")
+  })
+}
+
+// A name used to give only the seed, so the names for `-s 7` may hold another puzzle.
+fn write_pair_with_old_names() {
+  write_file("book/twins-7.svg", page_for(Recipe { seed: 7, size: 12 }))
+  write_file("book/twins-7-key.svg", key_for(Recipe { seed: 7, size: 12 }))
+}
+
+test "--out replaces the two files that have its names, whatever is in them" with scenarios {
+  with_tool(() => {
+    write_pair_with_old_names()
+    expect_save("-s 7 -n 12", "twins-7-n12")
+    expect_save("-s 7", "twins-7")
   })
 }
 
@@ -72,6 +98,22 @@ test "a seed's black-and-white page doesn't replace its color page" with scenari
     expect read_file("book/twins-5.svg") == page_for(Recipe { seed: 5 })
     expect read_file("book/twins-5-key.svg") == key_for(Recipe { seed: 5 })
   })
+}
+
+test "no two puzzles share a file's name, even where their numbers could run together" {
+  var names = Set<Text>()
+  for seed in [1, 11, 12, 112, 1122] {
+    for size in 12..=120 {
+      for differences in 1..=5 {
+        for mode in Mode.all {
+          recipe = Recipe { seed: u64(seed), size, differences, mode }
+          names.extend([page_name(recipe), key_name(recipe)])
+        }
+      }
+    }
+  }
+
+  expect names.size == 5 * 109 * 5 * 2 * 2
 }
 
 fn options_for(recipe: Recipe) -> Text {
@@ -105,8 +147,9 @@ test "a random seed doesn't replace a page that has it already" with scenarios {
   with_tool(() => {
     expect run_command("-s 7 -n 12 --out book").exit_code == 0
     Random.below.answer_next(7)
-    expect run_command("-n 13 --out book").exit_code == 0
-    expect read_file("book/twins-7.svg") == page_for(Recipe { seed: 7, size: 12 })
+    expect run_command("-n 12 --out book").stdout
+      == "book/twins-8-n12.svg\nbook/twins-8-n12-key.svg\n"
+    expect read_file("book/twins-7-n12.svg") == page_for(Recipe { seed: 7, size: 12 })
   })
 }
 
@@ -126,17 +169,18 @@ fn unlucky_main() -> u8 {
 test "runs with no seed only add pages, even at once and whatever is in the folder" (
   is_taken: [Bool; 6],
 ) with scenarios {
-  names = [0, 1, 2].flat_map(seed => ["book/twins-{seed}.svg", "book/twins-{seed}-key.svg"])
+  names = [0, 1, 2].flat_map(seed => ["book/twins-{seed}-n12.svg", "book/twins-{seed}-n12-key.svg"])
   scenarios.run(unlucky_main, autostart: false, () => {
     for at, name in names {
       if is_taken[at] { write_file(name, "earlier") }
     }
 
-    sizes = [12, 13]
+    sizes = [12, 12, 13]
     runs = tasks.map(sizes, size => run_command("-n {size} --out book"))
+    expect runs[0].stdout != runs[1].stdout
     for at, size in sizes {
       [page, key] = runs[at].stdout.lines() else panic("two names weren't printed")
-      seed = between(page, "twins-", ".svg").to_u64() else panic("the name has no seed")
+      seed = between(page, "twins-", "-n").to_u64() else panic("the name has no seed")
       expect read_file(page) == page_for(Recipe { seed, size })
       expect read_file(key) == key_for(Recipe { seed, size })
     }
@@ -157,9 +201,9 @@ test "a folder that can't be made is reported" with scenarios {
 
 test "a full disk doesn't cost the page that was saved before" with scenarios {
   with_tool(() => {
-    expect run_command("-s 7 -n 12 --out book").exit_code == 0
+    write_pair_with_old_names()
     main_host().edit_disk((edit disk) => { disk.free_bytes = 0 })
-    expect run_command("-s 7 -n 13 --out book").exit_code == 3
+    expect run_command("-s 7 --out book").exit_code == 3
     expect read_file("book/twins-7.svg") == page_for(Recipe { seed: 7, size: 12 })
     expect read_file("book/twins-7-key.svg") == key_for(Recipe { seed: 7, size: 12 })
   })
@@ -171,7 +215,7 @@ test "a save that's refused, for either file or for want of room, changes nothin
     with Fs, Disk, FileInfo, FileControl = FakeDisk.new() {
   recipe = Recipe { seed: 7, size: 12 }
   (page, key) = (page_for(recipe), key_for(recipe))
-  names: List<Text> = ["twins-7.svg", "twins-7-key.svg"]
+  names: List<Text> = ["twins-7-n12.svg", "twins-7-n12-key.svg"]
   rooms = [0, 1, page.size, key.size, page.size + key.size - 1]
   obstacles = rooms.map(room => Obstacle.free_bytes(room))
     + names.flat_map(name => [Obstacle.read_only(name), :folder(name), :link(name)])
@@ -200,8 +244,8 @@ test "a save that's refused, for either file or for want of room, changes nothin
 
 test "whatever fails while saving, a page always has its own key" with scenarios {
   with_tool(() => {
-    expect run_command("-s 7 -n 12 --out book").exit_code == 0
-    simulate(() => { _ = run_command("-s 7 -n 13 --out book") })
+    write_pair_with_old_names()
+    simulate(() => { _ = run_command("-s 7 --out book") })
     page = read_file("book/twins-7.svg") else return
     key = read_file("book/twins-7-key.svg") else panic("the page has no key")
     expect between(key, ">Puzzle ", "<") == between(page, ">Puzzle ", "<")
@@ -210,5 +254,6 @@ test "whatever fails while saving, a page always has its own key" with scenarios
 }
 
 test "two runs that save the same seed at once don't mix their pages and keys" with scenarios {
-  with_tool(() => scenarios.check_concurrent("-s 7 -n 12 --out book", "-s 7 -n 12 -b --out book"))
+  second = each("-s 7 -n 12 --out book", "-s 7 -n 12 -b --out book")
+  with_tool(() => scenarios.check_concurrent("-s 7 -n 12 --out book", second))
 }

@@ -18,10 +18,16 @@ for figures in 12 120; do
       echo "$options"
       "$PROGRAM" $options > page.svg
       "$PROGRAM" $options --out book/pages > /dev/null
-      cmp page.svg "book/pages/twins-$seed.svg"
+      stem="book/pages/twins-$seed-n$figures"
+      if [ $differences -ne 1 ]; then stem="$stem-d$differences"; fi
+      if [ -n "$mode" ]; then stem="$stem-b"; fi
+      cmp page.svg "$stem.svg"
       test "$(grep -c "class='figure'" page.svg)" -eq $figures
-      test "$(solve page.svg)" = "$(grep -o 'The twins are [^<]*' "book/pages/twins-$seed-key.svg")"
+      test "$(solve page.svg)" = "$(grep -o 'The twins are [^<]*' "$stem-key.svg")"
       test "$(solve page.svg | wc -l)" -eq 1
     done
   done
 done
+
+# No puzzle replaced another.
+test "$(ls book/pages | wc -l)" -eq 16
