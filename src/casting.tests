@@ -19,6 +19,11 @@ test "a seed repeats its puzzle, and another seed doesn't" {
   expect make_puzzle(Recipe { seed: 8 }).crowd != crowd
 }
 
+test "on page 21, whose rows hold eight, one twin isn't right above the other" {
+  (first, second) = make_puzzle(Recipe { seed: 21 }).twins
+  expect second != first + 8
+}
+
 // Adds up how many figures show each of this one's parts.
 fn commonness(puzzle: Puzzle, look: Look) -> Int {
   look.parts().sum(part => puzzle.crowd.count(other => other.shows(part)))
