@@ -1,3 +1,4 @@
+import fnv
 import ./figures { Mode, differences }
 
 test "any recipe makes a puzzle" (recipe: Recipe) { expect make_puzzle(recipe).recipe == recipe }
@@ -22,6 +23,31 @@ test "a seed repeats its puzzle, and another seed doesn't" {
 test "on page 21, whose rows hold eight, one twin isn't right above the other" {
   (first, second) = make_puzzle(Recipe { seed: 21 }).twins
   expect second != first + 8
+}
+
+// A page that's in print has to keep its answer. Each number here is a hash of the crowds that the
+// first seeds gave before stacked twins were refused, less the seeds whose twins were stacked.
+test "a recipe whose twins were never stacked keeps its crowd, in the same order" {
+  printed: List<(Recipe, List<Int>, u64)> = [
+    (Recipe { seed: 0 }, [21, 26, 33, 34], 0xde8fbf74e6a62bf6),
+    (Recipe { seed: 0, size: 12 }, [3, 7, 31, 44, 45, 47, 48], 0xf5d4dde6a7f11836),
+    (
+      Recipe { seed: 0, size: 13, differences: 3, mode: :black_and_white },
+      [0, 1, 14, 21, 36],
+      0x2af4d102fc886001,
+    ),
+  ]
+
+  (options, stacked, hash) = each(printed)
+  var crowds = ""
+  for seed in 0..50 {
+    if stacked.has(seed) { continue }
+    for look in make_puzzle(Recipe { ..options, seed: u64(seed) }).crowd {
+      crowds.add("{look.parts()}\n")
+    }
+  }
+
+  expect fnv.hash_64(crowds) == hash
 }
 
 // Adds up how many figures show each of this one's parts.
