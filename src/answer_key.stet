@@ -2,11 +2,11 @@
 import markup
 import ./art
 import ./figures { Look, Mode, differences }
-import ./layout
+import ./layout { body }
 import ./parts { Feature, Part }
 import ./puzzles { Puzzle }
 import ./shapes { Color, Pen }
-import ./sheets { body, middle, number }
+import ./sheets { middle, number }
 
 // An impostor has one part where the twins have another.
 data Spoiler { has: Part, instead_of: Part }

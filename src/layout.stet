@@ -9,8 +9,13 @@ const cell_height = art.height + 22
 
 pub data Area { left: Int, top: Int, width: Int, height: Int }
 
+// What's left of a sheet between its heading and its footer.
+pub const body = Area { left: 40, top: 134, width: 760, height: 1000 }
+
 pub data Layout {
   scale: F64,
+  step_across: Int,  // From one column to the next.
+  step_down: Int,    // From one row to the next.
   row_tops: List<Int>,
   corners: List<(Int, Int)>,  // The top left of each figure, in reading order.
 }
@@ -21,7 +26,16 @@ pub fn Layout.transform(self, place: Int) -> Text {
   "translate({x} {y}) scale({@scale})"
 }
 
+// Whether two figures are in adjoining rows, and less than a column apart. So the half step beside
+// a short row counts, and a true diagonal doesn't.
+pub fn Layout.are_stacked(self, first: Int, second: Int) -> Bool {
+  (a, b) = (@corners[first], @corners[second])
+  (a.1 - b.1).abs() == @step_down and (a.0 - b.0).abs() < @step_across
+}
+
 pub fn arrange(size: CrowdSize, area: Area) -> Layout {
+  claim result.corners.size == size
+
   var rows = 1
   for candidate in 2..=size {
     if percent_scale(size, candidate, area) > percent_scale(size, rows, area) { rows = candidate }
@@ -30,8 +44,11 @@ pub fn arrange(size: CrowdSize, area: Area) -> Layout {
   percent = percent_scale(size, rows, area)
   step_across = area.width / size.ceil_div(rows)
   step_down = area.height / rows
-  var layout = Layout { scale: F64(percent) / 100.0, row_tops: [], corners: [] }
+  scale = F64(percent) / 100.0
+  var layout = Layout { scale, step_across, step_down, row_tops: [], corners: [] }
   for row in 0..rows {
+    invariant layout.corners.size == size * row / rows
+
     // Any short rows are spread among the full ones, and centered.
     count = size * (row + 1) / rows - size * row / rows
     row_width = (count - 1) * step_across + art.width * percent / 100

@@ -1,6 +1,7 @@
 // What makes a puzzle fair. Only `Puzzle.checked` can make a Puzzle, so the search that proposes
 // crowds doesn't have to be trusted.
 import ./figures { Figure, Look, Mode, distance }
+import ./layout
 import ./parts { Part }
 
 pub type CrowdSize = Int where 12 <= it <= 120
@@ -24,8 +25,9 @@ pub type Puzzle {
   pub readonly twins: (Int, Int),
 }
   claim @crowd.size == @recipe.size and 0 <= @twins.0 < @twins.1 < @crowd.size
-  // The twins don't stand side by side.
+  // The twins don't stand side by side, or one above the other.
   claim @twins.1 - @twins.0 > 1
+  claim not layout.arrange(@recipe.size, layout.body).are_stacked(@twins.0, @twins.1)
   // The twins look the same, and any other two figures have at least the chosen differences.
   claim @crowd[@twins.0] == @crowd[@twins.1]
   claim are_apart(@crowd, @twins, @recipe.differences)

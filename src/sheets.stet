@@ -3,13 +3,11 @@ import fnv
 import markup
 import ./art
 import ./figures { Mode }
-import ./layout { Area, Layout }
+import ./layout { Area, Layout, body }
 import ./portraits { portrait }
 import ./puzzles { Puzzle, Recipe }
 import ./shapes { Color, Pen, Shape, line, patch }
 
-// What's left between the heading and the footer.
-pub const body = Area { left: 40, top: 134, width: 760, height: 1000 }
 pub const middle = body.left + body.width / 2
 
 pub fn puzzle_page(puzzle: Puzzle) -> Text {

@@ -1,7 +1,7 @@
 import ./canvas { can_tell_apart }
 import ./casting { make_puzzle }
 import ./reading {
-  box_of, expect_nothing_hidden, figure_marks, figures_on, is_black_and_white, shapes_of,
+  between, box_of, expect_nothing_hidden, figure_marks, figures_on, is_black_and_white, shapes_of,
   tags_pair_up,
 }
 import ./viewer { marks_on }
@@ -59,6 +59,54 @@ test "on a page of any size, each figure is uncovered, large enough and above it
     (box, label) = (box_of(figure), caption.bounds())
     expect box.left < label.left and label.right < box.right
     expect box.bottom <= label.top < box.bottom + viewer.units_per_mm * 2.0
+  }
+}
+
+// Where a page shows its figures, measured from its SVG alone.
+type Standing { lefts: List<Int>, rows: List<Int>, column_spacing: Int }
+
+fn Standing.new(page: Str) -> Standing {
+  corners = figures_on(page).map(figure => {
+    numbers = between(figure.transform, "translate(", ")").words()
+    [x, y] = numbers.map(word => word.to_int() else panic("not a number")) else panic("not a place")
+    (x, y)
+  })
+
+  tops = Set.of(corners.map(corner => corner.1)).keys().sorted()
+  Standing {
+    lefts: corners.map(corner => corner.0),
+    rows: corners.map(corner => tops.find(corner.1) else panic("every top is listed")),
+    column_spacing: corners[1].0 - corners[0].0,
+  }
+}
+
+// The figures are all one size, so their centers are as far apart as their left edges.
+fn Standing.is_right_above(self, upper: Int, lower: Int) -> Bool {
+  @rows[lower] == @rows[upper] + 1 and (@lefts[upper] - @lefts[lower]).abs() < @column_spacing
+}
+
+test "on a page of any size, the stacked figures are just those that a reader sees that way" {
+  set_time_limit(120s)
+  size = each(12..=120)
+  standing = Standing.new(puzzle_page(make_puzzle(Recipe { seed: 3, size })))
+  places = layout.arrange(size, body)
+  for j in 0..size {
+    for i in 0..j {
+      expect places.are_stacked(i, j) == standing.is_right_above(i, j)
+    }
+  }
+}
+
+test "no page shows its twins side by side, or one above the other" (recipe: Recipe) {
+  page = puzzle_page(make_puzzle(recipe))
+  printed = figures_on(page)
+  standing = Standing.new(page)
+  for j, figure in printed {
+    for i in 0..j {
+      if printed[i].drawing == figure.drawing {
+        expect j != i + 1 and not standing.is_right_above(i, j)
+      }
+    }
   }
 }
 
