@@ -8,7 +8,6 @@
 - **How many differences still make a near match?** We allow 1 to 5. Six would change over a third of a black-and-white figure.
 - **How small a difference can still be seen?** The spec gives no size. We ask that a square millimeter in all changes on A4, by 0.1 or more in the Oklab color space. The smallest is a wink on a page of 120, which only just meets that.
 - **Must a color page suit color-blind readers?** We say no: a red coat and a green one count as different. On about half of the default pages, some pair differs only by red against green or pink against pale blue, so such a reader may see a second pair of twins. The black-and-white page suits them.
-- **May one twin stand right above the other?** We say yes, and only keep them from having consecutive numbers. It happens on about one default page in 25, and makes it easier.
 - **Should a seed alone name a puzzle?** We say no. So `--key` with an option left out prints another puzzle's key, and gives no warning.
 - **How small may the key's numbers be?** We allow 1 mm. On a key of 120 they're about 1.2 mm, and the rings are hard to make out.
 - **Must the notes fit in any font?** We count on Georgia or Times. In DejaVu Serif, the longest notes at five differences come within 2 mm of the paper's edge.
@@ -21,11 +20,14 @@
 5. On a black-and-white page, no difference depends on color.
 6. The key circles the real twins, and says truly what spoils each of the closest impostors.
 7. Saving a puzzle never replaces a different puzzle whose name gives its options.
+8. The twins never stand side by side, or one above the other.
 
 ## Other rules
 - Where one figure covers a detail that the other shows, the cover is the one difference.
 - A near match is never made by changing a figure's skin, and the key never names a skin. Two figures that aren't twins may still be that close by chance, with different skins.
 - A near match is more often made by a small change than by a new hat or a new coat color.
+- The twins never have consecutive numbers, and never stand in adjoining rows with their centers less than a column's spacing apart. That rules out the half step beside a short row, and allows true diagonal neighbors.
+- A recipe keeps its crowd, in the same order, so that printed pages keep their answers. But one whose twins once stood one above the other, such as `-s 21`, has a new crowd, so a page printed from it needs the key that was made with it.
 - The seed and the options together choose the puzzle, so a seed's black-and-white page isn't its color page with the color taken out.
 - A page uses at most four parts for each feature, and a page of fewer than forty figures uses at most three.
 - A black-and-white page has only black and white. Its key also has gray, to fade the figures that don't matter.

@@ -30,7 +30,7 @@ A figure has one part for each of 22 features, six of which are colors. Earflaps
 | parts, figures | The catalog, what shows on a figure, and what counts as a difference |
 | casting, puzzles | A search that proposes crowds, and the check that accepts only fair ones |
 | art, portraits, shapes | The drawing of each part, the order they're stacked in, and their SVG |
-| layout, sheets, answer_key | The page and the key |
+| layout, sheets, answer_key | Where the figures stand, the page and the key |
 
 ## What's proved, and what's tested
 **Proved,** given the catalog's word on which features are colors and what covers what:
@@ -44,6 +44,7 @@ The proofs stop at those lists of parts and shapes. How the parts look, and what
 
 **Checked on every run,** by a check that's proved to let no other puzzle through:
 - Exactly one pair shows the same parts, and they don't have consecutive numbers.
+- By the layout's word on who stands where, the twins aren't in adjoining rows and less than a column apart. That this is where the SVG puts them is only tested, at every crowd size.
 - Every figure has a near match at exactly the chosen number of differences, and only the twins are closer.
 - The twins have three to six impostors.
 - Every figure has a near match with its own skin, and no impostor's skin differs from the twins'.
@@ -51,6 +52,7 @@ The proofs stop at those lists of parts and shapes. How the parts look, and what
 
 **Only tested:**
 - The search finds a fair puzzle, and over many pages the twins' parts are about as common as anyone's.
+- Recipes keep the crowds that they had, apart from those whose twins stood one above the other. A sample of 134 is pinned.
 - Each difference can be seen. Tests paint the figures, and expect a square millimeter to change plainly in color, at its size on a page of 120. They try every pair of parts, and every mix within seven groups of features that overlap, but not every whole figure.
 - Each cover hides all of its detail.
 - The key's words fit the pictures. src/art.tests gives each name a rough shape or a range of colors, which tells that part from the others for its feature. Whether a star is a good star still takes a person to judge.

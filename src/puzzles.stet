@@ -100,6 +100,7 @@ pub fn Puzzle.checked(recipe: Recipe, lineup: [Figure], twins: (Int, Int)) -> Pu
     and has_impostors(crowd, crowd[twins.0], recipe.differences)
     and impostors_share_skin(crowd, crowd[twins.0], recipe.differences)
     and nothing_is_rare(crowd)
+    and not layout.arrange(recipe.size, layout.body).are_stacked(twins.0, twins.1)
   if is_fair { Puzzle { recipe, crowd, twins } } else { none }
 }
 

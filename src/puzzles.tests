@@ -31,6 +31,20 @@ test "twins that stand side by side are refused" {
   expect (Puzzle.checked(Recipe { seed: 0, size: 13 }, lineup, (0, place)) is none) == (place == 1)
 }
 
+// Thirteen figures stand like this:
+//
+//     0   1   2   3
+//     4   5   6   7
+//   8   9  10  11  12
+test "twins in adjoining rows are refused unless they're a whole column apart" {
+  stacked = [(0, 4), (1, 5), (4, 8), (4, 9), (7, 11), (7, 12)]
+  apart = [(0, 5), (1, 4), (0, 8), (0, 9), (4, 10), (7, 10)]
+  twins = each(stacked[..] + apart[..])
+  var lineup = every_mix()
+  lineup.insert(twins.1, lineup[twins.0])
+  expect (Puzzle.checked(Recipe { seed: 0, size: 13 }, lineup, twins) is none) == stacked.has(twins)
+}
+
 test "a second pair of twins, or a triplet, is refused" {
   expect check_with([[], [:crown, :laugh]]) is none
   expect check_with([[], []]) is none
