@@ -1,6 +1,7 @@
 import ./canvas { can_tell_apart, changed_pixels, noticeable_pixels, paint }
 import ./figures { Figure, distance }
 import ./reading { smallest_scale }
+import ./sight { Sight }
 import ./viewer { units_per_mm }
 
 test "a black-and-white figure is only black and white" (worn: List<Part>) {
@@ -19,6 +20,12 @@ test "an eye can tell apart any two colors of one feature" {
   for at, dye in dyes {
     expect dyes[..at].filter(other => not can_tell_apart(dye, other)) == []
   }
+}
+
+test "without green cones, a red hat isn't a green one, and a pink scarf isn't a blue one" {
+  pair = each([Part.red_hat, :green_hat], [Part.pink_scarf, :blue_scarf])
+  dyes = pair.filter_map(part => art.dye_of(part))
+  expect Sight.deuteranopia.contrast(dyes[0].hex, dyes[1].hex) >= 0.1
 }
 
 // A difference is judged at its size on the most crowded page.
