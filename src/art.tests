@@ -1,11 +1,12 @@
 // The key names parts in words. These tests say what the words mean, and look for it in the pixels.
-import ./canvas { oklab, paint }
+import ./canvas { paint }
 import ./figures { Figure }
 import ./portraits { portrait }
+import ./sight { Sight }
 
 // Returns what people would call a color, by its lightness, its chroma and its hue in degrees.
 fn names_for(color: Color) -> List<Text> {
-  (lightness, a, b) = oklab[Int(color)]
+  (lightness, a, b) = Sight.ordinary.oklab(color.hex)
   chroma = (a * a + b * b).sqrt()
   if chroma < 0.03 or lightness < 0.4 { return [] }
 
@@ -42,6 +43,15 @@ test "where the key says that a thing has a color, it's painted in that color" {
   (x, y) = pixel_of(thing)
   picture = paint(portrait(Figure.wearing([part]).look(:color), :color))
   expect picture[y * width + x] is some(color) and names_for(color).has(name)
+}
+
+// Colors could be told apart just by making some of them dark or gray.
+test "what a figure wears is bright" {
+  part = each(Part.all.filter(part => part.feature.is_color and part.feature != :skin_color))
+  dye = dye_of(part) else panic("a color has no dye")
+  (lightness, a, b) = Sight.ordinary.oklab(dye.hex)
+  expect lightness >= 0.58
+  expect (a * a + b * b).sqrt() >= 0.06 or part is :cream_paper
 }
 
 // A part that's painted by itself, and cropped to what it covers.

@@ -1,9 +1,9 @@
 // A small, slow painter, so that tests can judge a drawing by its pixels. A pixel is one unit.
-import colors
 import math { tau }
 import ./art { height, width }
 import ./shapes { Color, Outline, Shape, line_width }
 import ./sheets { sky_color }
+import ./sight { Sight }
 
 // A pixel is none where nothing was painted.
 pub fn paint(drawing: [Shape]) -> List<Color?> {
@@ -28,7 +28,8 @@ pub fn changed_pixels(a: [Color?], b: [Color?]) -> List<(Int, Int)> {
   changed
 }
 
-// Counts the pixels that plainly differ, whether the paper or the sky is behind them.
+// Counts the pixels that plainly differ to every reader, whether the paper or the sky is behind
+// them.
 pub fn noticeable_pixels(a: [Color?], b: [Color?]) -> Int {
   changed_pixels(a, b).count(((x, y)) => {
     at = y * width + x
@@ -40,15 +41,12 @@ pub fn noticeable_pixels(a: [Color?], b: [Color?]) -> Int {
 // patches across a page, so this asks for five times that.
 const min_contrast = 0.1
 
-pub fn can_tell_apart(first: Color, second: Color) -> Bool {
-  (a, b) = (oklab[Int(first)], oklab[Int(second)])
-  ((a.0 - b.0).powi(2) + (a.1 - b.1).powi(2) + (a.2 - b.2).powi(2)).sqrt() >= min_contrast
-}
+// Whether every reader can, with ordinary sight or red-green color blindness.
+pub fn can_tell_apart(first: Color, second: Color) -> Bool { is_distinct[Int(first)][Int(second)] }
 
-// Each color's lightness, and its places from green to red and from blue to yellow.
-pub const oklab: List<(F64, F64, F64)> = Color.all.map(color => {
-  (colors.parse(color.hex) else panic("not a color")).to_oklab()
-})
+const is_distinct: List<List<Bool>> = Color.all.map(first => Color.all.map(second => {
+  Sight.all.all(sight => sight.contrast(first.hex, second.hex) >= min_contrast)
+}))
 
 pub data Point { x: F64, y: F64 }
 pub type Stroke = List<Point>

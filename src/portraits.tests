@@ -15,7 +15,7 @@ test "the colors have dyes, and the other parts don't" {
   expect (art.dye_of(part) is not none) == part.feature.is_color
 }
 
-test "an eye can tell apart any two colors of one feature" {
+test "every reader can tell apart any two colors of one feature" {
   dyes = each(Feature.all).parts().filter_map(part => art.dye_of(part))
   for at, dye in dyes {
     expect dyes[..at].filter(other => not can_tell_apart(dye, other)) == []
