@@ -7,7 +7,6 @@
 - **Does a page always have forty figures?** Forty is the default, and 12 to 120 are allowed. A smaller crowd has little room to keep every part common, and in a larger one the details get too small to see on A4.
 - **How many differences still make a near match?** We allow 1 to 5. Six would change over a third of a black-and-white figure.
 - **How small a difference can still be seen?** The spec gives no size. We ask that a square millimeter in all changes on A4, by 0.1 or more in the Oklab color space. The smallest is a wink on a page of 120, which only just meets that.
-- **Must a color page suit color-blind readers?** We say no: a red coat and a green one count as different. On about half of the default pages, some pair differs only by red against green or pink against pale blue, so such a reader may see a second pair of twins. The black-and-white page suits them.
 - **Should a seed alone name a puzzle?** We say no. So `--key` with an option left out prints another puzzle's key, and gives no warning.
 - **How small may the key's numbers be?** We allow 1 mm. On a key of 120 they're about 1.2 mm, and the rings are hard to make out.
 - **Must the notes fit in any font?** We count on Georgia or Times. In DejaVu Serif, the longest notes at five differences come within 2 mm of the paper's edge.
@@ -21,6 +20,7 @@
 6. The key circles the real twins, and says truly what spoils each of the closest impostors.
 7. Saving a puzzle never replaces a different puzzle whose name gives its options.
 8. The twins never stand side by side, or one above the other.
+9. A red-green color-blind reader can see every difference that counts.
 
 ## Other rules
 - Where one figure covers a detail that the other shows, the cover is the one difference.
@@ -29,6 +29,8 @@
 - The twins never have consecutive numbers, and never stand in adjoining rows with their centers less than a column's spacing apart. That rules out the half step beside a short row, and allows true diagonal neighbors.
 - A recipe keeps its crowd, in the same order, so that printed pages keep their answers. But one whose twins once stood one above the other, such as `-s 21`, has a new crowd, so a page printed from it needs the key that was made with it.
 - The seed and the options together choose the puzzle, so a seed's black-and-white page isn't its color page with the color taken out.
+- A difference has to meet the bar for being seen with ordinary sight, with protanopia and with deuteranopia. The last two are judged by the simulation of Machado, Oliveira and Fernandes (2009) at full severity, clamped to the range 0 to 1.
+- Each color plainly fits its name in the key, and the page is bright and cheerful.
 - A page uses at most four parts for each feature, and a page of fewer than forty figures uses at most three.
 - A black-and-white page has only black and white. Its key also has gray, to fade the figures that don't matter.
 - The key's "left" and "right" are the reader's, and not the figure's.

@@ -20,6 +20,8 @@ Makes a page for an activity book: a crowd of cartoon gift bearers, only two of 
 
 A file's name says which puzzle it is. After the seed comes `-nN` if the figures aren't 40, `-dN` if the differences aren't 1, `-b` for black and white, and `-key` for the key. So `-s 5` saves `twins-5.svg` and `twins-5-key.svg`, and `-s 5 -n 15 -d 3 -b` saves `twins-5-n15-d3-b.svg` and `twins-5-n15-d3-b-key.svg`.
 
+The colors suit readers with red-green color blindness (protanopia or deuteranopia). Other kinds of color blindness are out of scope, though no difference on a black-and-white page depends on color.
+
 It exits with 1 if it finds no fair puzzle, 2 for a wrong option, and 3 if it can't write.
 
 ## How it works
@@ -53,7 +55,7 @@ The proofs stop at those lists of parts and shapes. How the parts look, and what
 **Only tested:**
 - The search finds a fair puzzle, and over many pages the twins' parts are about as common as anyone's.
 - Recipes keep the crowds that they had, apart from those whose twins stood one above the other. A sample of 134 is pinned.
-- Each difference can be seen. Tests paint the figures, and expect a square millimeter to change plainly in color, at its size on a page of 120. They try every pair of parts, and every mix within seven groups of features that overlap, but not every whole figure.
+- Each difference can be seen, with ordinary sight and with simulated protanopia and deuteranopia. Tests paint the figures, and expect a square millimeter to change by 0.1 in Oklab for all three, at its size on a page of 120. They try every pair of parts, and every mix within seven groups of features that overlap, but not every whole figure.
 - Each cover hides all of its detail.
 - The key's words fit the pictures. src/art.tests gives each name a rough shape or a range of colors, which tells that part from the others for its feature. Whether a star is a good star still takes a person to judge.
 - The SVG paints just those figures, with their patterns clipped, and has no color in black-and-white mode. At every crowd size, no figure is covered or off the paper.
@@ -63,4 +65,4 @@ The proofs stop at those lists of parts and shapes. How the parts look, and what
 - No two puzzles share a file's name, and a save leaves every other file alone.
 - A run with no `--seed` replaces nothing. A save that has no room, or can't replace one of its two files, changes nothing. But a crash or a disk error just as the files are put in place can leave a key with no page, which the same command makes again.
 
-The tests paint with src/canvas.tests and read SVG with src/viewer.tests, so none of them tries a real browser or printer. A new part needs its name described in src/art.tests.
+The tests paint with src/canvas.tests, judge colors with src/sight.tests and read SVG with src/viewer.tests, so none of them tries a real browser, printer or reader. A new part needs its name described in src/art.tests.

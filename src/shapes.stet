@@ -2,17 +2,19 @@
 import markup
 import ./figures { Mode }
 
+// A red-green color-blind reader tells red from green, pink from sky and cream from mint mostly by
+// their lightness, so keep those apart. portraits.tests checks every pair that matters.
 pub table Color | hex: Str {
   ink           | "#000000"
   white         | "#ffffff"
-  red           | "#e2483d"
-  green         | "#3fa56b"
+  red           | "#dd3a32"
+  green         | "#4fc07e"
   blue          | "#4a8fdb"
   gold          | "#f9c22e"
-  pink          | "#f9a8c9"
-  sky           | "#a5e0f5"
+  pink          | "#f48fb9"
+  sky           | "#a8e5fb"
   cream         | "#fff6dc"
-  mint          | "#a8e6a1"
+  mint          | "#94dc8c"
   lilac         | "#c9a7f0"
   peach         | "#ffdfc4"
   tan           | "#e5ad7a"
@@ -113,7 +115,7 @@ test "shapes are written in the order that they're painted" {
   expect pen.draw([circle(:red, 1, 2, 3).without_ink(), line("M0 0 L5 5")])
     .text()
     .contains(
-      "<ellipse cx='1' cy='2' rx='3' ry='3' fill='#e2483d' stroke='none'/>"
+      "<ellipse cx='1' cy='2' rx='3' ry='3' fill='#dd3a32' stroke='none'/>"
         + "<path d='M0 0 L5 5' fill='none' stroke='#000000'/>"
     )
 }
