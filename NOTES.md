@@ -1,15 +1,7 @@
 # Notes
 
 ## Open questions
-- **How rare is too rare?** The spec gives no number. We take it to be fewer than one figure in eight, or fewer than four figures.
-- **May two figures be closer than the chosen number of differences?** We say no, apart from the twins, so that the number sets how hard the page is.
-- **Which impostors are "the closest"?** We take them to be all the near matches of the twins.
-- **Does a page always have forty figures?** Forty is the default, and 12 to 120 are allowed. A smaller crowd has little room to keep every part common, and in a larger one the details get too small to see on A4.
-- **How many differences still make a near match?** We allow 1 to 5. Six would change over a third of a black-and-white figure.
-- **How small a difference can still be seen?** The spec gives no size. We ask that a square millimeter in all changes on A4, by 0.1 or more in the Oklab color space. The smallest is a wink on a page of 120, which only just meets that.
-- **Should a seed alone name a puzzle?** We say no. So `--key` with an option left out prints another puzzle's key, and gives no warning.
-- **How small may the key's numbers be?** We allow 1 mm. On a key of 120 they're about 1.2 mm, and the rings are hard to make out.
-- **Must the notes fit in any font?** We count on Georgia or Times. In DejaVu Serif, the longest notes at five differences come within 2 mm of the paper's edge.
+None. The owner has settled them all, and the answers are at the end.
 
 ## Rules that must always hold
 1. Exactly one pair of figures looks the same.
@@ -37,3 +29,14 @@
 - A saved file is never renamed or inspected. So one from when names gave only the seed, such as a black-and-white `twins-5.svg`, is replaced by `-s 5`.
 - A page or a key that's read-only, or is a link, isn't replaced.
 - Runs that save to the same folder take turns, so one may wait for another.
+
+### Settled by the owner
+- A part is too rare if it shows on fewer than one figure in eight, or on fewer than four figures.
+- Apart from the twins, no two figures are closer than the chosen number of differences, so that number sets how hard the page is.
+- The "closest" impostors are all the near matches of the twins.
+- A page has 12 to 120 figures, and forty by default.
+- A near match has 1 to 5 differences.
+- A difference can be seen if a square millimeter in all changes on A4, by 0.1 or more in the Oklab color space. The smallest is a wink on a page of 120, which only just meets that.
+- A seed alone doesn't name a puzzle. `--key` trusts the options that it's given, and names them at the key's foot, so with one left out it prints another puzzle's key.
+- The key's numbers may be as small as 1 mm. On a key of 120 they're about 1.2 mm.
+- The notes count on Georgia or Times to fit on the paper.
