@@ -1,7 +1,9 @@
 # Notes
 
 ## Open questions
-None. The owner has settled them all, and the answers are at the end.
+- Is `-n 40-40` without `--book` a range, or just 40? It's refused as a range, as it was before there were books.
+
+The owner has settled the others, and the answers are at the end.
 
 ## Rules that must always hold
 1. Exactly one pair of figures looks the same.
@@ -13,6 +15,11 @@ None. The owner has settled them all, and the answers are at the end.
 7. Saving a puzzle never replaces a different puzzle whose name gives its options.
 8. The twins never stand side by side, or one above the other.
 9. A red-green color-blind reader can see every difference that counts.
+10. Every puzzle in a saved book has exactly one answer there, under its own number, and that answer is true of that page. Even a save that fails, is interrupted or races another leaves no page without its answer.
+11. No puzzle in a book has fewer figures or more differences than the one before it.
+12. Saving a book never replaces another book or a single puzzle.
+
+Every rule for pages and keys, here and below, holds for a book's pages and solutions too.
 
 ## Other rules
 - Where one figure covers a detail that the other shows, the cover is the one difference.
@@ -29,6 +36,12 @@ None. The owner has settled them all, and the answers are at the end.
 - A saved file is never renamed or inspected. So one from when names gave only the seed, such as a black-and-white `twins-5.svg`, is replaced by `-s 5`.
 - A page or a key that's read-only, or is a link, isn't replaced.
 - Runs that save to the same folder take turns, so one may wait for another.
+- A book's puzzle is the one that its seed and options give alone, and books with different seeds share no recipe.
+- A book's page has the figures at the same size and places as the single page, and its foot says only "Puzzle 2", in 6 mm type.
+- An answer in a book shows the twins and then the impostors, each in the order of their numbers, and has the key's notes word for word, with their heading.
+- On a solutions sheet, figures are no smaller than on a page of 120, and all type is 3 mm or more. Nothing is cut off or runs into another figure or any text, even with six impostors of five differences.
+- A book's folder that's a link isn't followed, so the save fails.
+- If a book can't be made, its own folder isn't made, but the `--out` folder may be.
 
 ### Settled by the owner
 - A part is too rare if it shows on fewer than one figure in eight, or on fewer than four figures.
