@@ -3,8 +3,10 @@ import ./casting
 import ./figures { Mode }
 import ./puzzles { CrowdSize, Differences, Puzzle, Recipe }
 
+pub const max_seed = 999_999_999
+
 pub type BookSize = Int where 2 <= it <= 99
-pub type BookSeed = Int where 0 <= it <= 999_999_999
+type BookSeed = Int where 0 <= it <= max_seed
 
 // `figures` and `differences` each hold the first puzzle's number, and then the last one's.
 pub data Plan {

@@ -2,29 +2,58 @@ import cli
 import file_changes
 import io
 import ./answer_key { key_page }
+import ./books { Book, BookSize, Plan, make_book }
 import ./casting
-import ./puzzles { CrowdSize, Differences, Puzzle, Recipe }
+import ./figures { Mode }
+import ./puzzles { Puzzle, Recipe }
 import ./sheets { puzzle_page }
+import ./spans { Span }
+
+type FigureSpan = Span where it.is_within(12, 120), "must be 12 to 120"
+type DifferenceSpan = Span where it.is_within(1, 5), "must be 1 to 5"
 
 // Makes an SVG page of gift bearers, only two of whom are exactly alike.
+//
+// With --book it makes a book of them, from easy to hard, and lists each puzzle's options and
+// twins. Then -n and -d may each be a range, from the first puzzle to the last:
+//
+//     twins --book 5 -s 7 -n 12-40 -d 3-1
 data Options {
-  seed: u64?,                    // the puzzle's number, which is random if it's left out
-  figures: CrowdSize = 40,       // how many gift bearers there are
-  differences: Differences = 1,  // how many details set a figure apart from its near match
-  black_and_white: Bool,         // draw line art, in which no difference depends on color
-  out: cli.File?,                // save the page and its key in this folder, and print their names
-  key: Bool,                     // print the key in place of the page
+  // the puzzle's or the book's number, which is random if it's left out
+  seed: u64?,
+  // how many gift bearers there are (12 to 120)
+  figures: FigureSpan = Span { first: 40 },
+  // how many details set a figure apart from its near match (1 to 5)
+  differences: DifferenceSpan = Span { first: 1 },
+  // draw line art, in which no difference depends on color
+  black_and_white: Bool,
+  // save the page and its key in this folder, and print their names
+  out: cli.File?,
+  // print the key in place of the page
+  key: Bool,
+  // make a book of this many puzzles, whose seed is at most 999999999
+  book: BookSize?,
 }
-  where not key or seed is not none, "--key needs the --seed that's at the foot of the page",
-    not key or out is none, "--out already saves the key, so leave out --key"
+  where not key or book is none, "a book has solutions in place of keys, so leave out --key",
+    not key or seed is not none, "--key needs the --seed that's at the foot of the page",
+    not key or out is none, "--out already saves the key, so leave out --key",
+    book is not none or not figures.is_range(), "a range of --figures needs --book",
+    book is not none or not differences.is_range(), "a range of --differences needs --book",
+    figures.ends().0 <= figures.ends().1, "a book can't get easier, so --figures can't fall",
+    differences.ends().0 >= differences.ends().1,
+    "a book can't get easier, so --differences can't rise",
+    book is none or seed is none or (seed is some(number) and number <= books.max_seed),
+    "a book's --seed must be at most 999999999",
+    book is none or out is none, "--out can't save a book yet"
 
 Options is cli.Cli {
   seed as "-s --seed",
-  figures as "-n --figures",
-  differences as "-d --differences",
+  figures as "-n --figures N[-N]",
+  differences as "-d --differences N[-N]",
   black_and_white as "-b --black-and-white",
   out as "-o --out FOLDER",
-  key as "-k --key"
+  key as "-k --key",
+  book as "--book P"
 }
 
 // A number that the program picks is kept short, so that it's easy to copy from a printed page.
@@ -39,12 +68,21 @@ fn unused_seed(options: Options, folder: io.Folder) -> u64 {
   recipe.seed
 }
 
+fn Options.mode(self) -> Mode {
+  if @black_and_white { :black_and_white } else { :color }
+}
+
 fn Options.recipe(self, seed: u64) -> Recipe {
-  Recipe {
-    seed,
-    size: @figures,
-    differences: @differences,
-    mode: if @black_and_white { :black_and_white } else { :color },
+  Recipe { seed, size: @figures.first, differences: @differences.first, mode: @mode() }
+}
+
+fn Options.plan(self, size: BookSize, seed: u64) -> Plan {
+  Plan {
+    seed: Int(seed),
+    size,
+    figures: @figures.ends(),
+    differences: @differences.ends(),
+    mode: @mode(),
   }
 }
 
@@ -90,8 +128,25 @@ fn save_pair(puzzle: Puzzle, folder: io.Folder) {
   })
 }
 
+// Lists the options that make each puzzle alone, and its twins.
+fn contents(book: Book) -> Text {
+  var lines = ""
+  for number in 1..=book.plan.size {
+    puzzle = book.puzzle(number)
+    recipe = puzzle.recipe
+    mode = if recipe.mode is :black_and_white { " -b" } else { "" }
+    options = "-s {recipe.seed} -n {recipe.size} -d {recipe.differences}{mode}"
+    twins = "{sheets.number(puzzle.twins.0)} and {sheets.number(puzzle.twins.1)}"
+    lines.add("Puzzle {number}: {options}, twins {twins}\n")
+  }
+
+  lines
+}
+
 fn run(options: Options) {
-  if options.out is some(folder) {
+  if options.book is some(size) {
+    io.write_stdout(contents(make_book(options.plan(size, options.seed else random_seed()))))
+  } else if options.out is some(folder) {
     save(options, folder.path())
   } else {
     puzzle = casting.make_puzzle(options.recipe(options.seed else random_seed()))

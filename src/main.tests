@@ -257,3 +257,79 @@ test "two runs that save the same seed at once don't mix their pages and keys" w
   second = each("-s 7 -n 12 --out book", "-s 7 -n 12 -b --out book")
   with_tool(() => scenarios.check_concurrent("-s 7 -n 12 --out book", second))
 }
+
+fn expect_lines(arguments: Str, lines: [Str]) {
+  expect run_command(arguments) == CommandResult { stdout: lines.join("\n") + "\n" }
+}
+
+test "--book lists each puzzle's options and twins, and saves nothing" with scenarios {
+  with_tool(() => {
+    before = main_host().edit_disk((edit disk) => disk.files)
+    expect_lines("--book 5 -s 7 -n 12-40 -d 3-1", [
+      "Puzzle 1: -s 701 -n 12 -d 3, twins 7 and 12",
+      "Puzzle 2: -s 702 -n 19 -d 2, twins 2 and 19",
+      "Puzzle 3: -s 703 -n 26 -d 2, twins 22 and 26",
+      "Puzzle 4: -s 704 -n 33 -d 1, twins 8 and 29",
+      "Puzzle 5: -s 705 -n 40 -d 1, twins 8 and 32",
+    ])
+    expect_lines("--book 3 -s 0 -n 15-20 -d 2 -b", [
+      "Puzzle 1: -s 1 -n 15 -d 2 -b, twins 4 and 10",
+      "Puzzle 2: -s 2 -n 18 -d 2 -b, twins 2 and 6",
+      "Puzzle 3: -s 3 -n 20 -d 2 -b, twins 1 and 11",
+    ])
+    expect_lines("--book 2 --seed 999999999 --figures 12-120 --differences 5-1", [
+      "Puzzle 1: -s 99999999901 -n 12 -d 5, twins 3 and 6",
+      "Puzzle 2: -s 99999999902 -n 120 -d 1, twins 30 and 33",
+    ])
+    expect main_host().edit_disk((edit disk) => disk.files) == before
+  })
+}
+
+test "each line of a random book's contents makes its puzzle alone" with scenarios {
+  with_tool(() => {
+    lines = run_command("--book 3 -n 12-15 -d 2-1 -b").stdout.lines().map(line => "{line}.")
+    expect lines.size == 3
+    for line in lines {
+      key = run_command("{between(line, ": ", ",")} --key").stdout
+      expect key.contains(">The twins are {between(line, "twins ", ".")}.<")
+    }
+  })
+}
+
+test "a wrong book or range is refused, with the reason" with scenarios {
+  (arguments, reason) = each(
+    ("--book 4 -s 7 -d 1-3", "can't get easier, so --differences"),
+    ("--book 4 -n 40-12", "can't get easier, so --figures"),
+    ("-s 7 -n 12-40", "--figures needs --book"),
+    ("-s 7 -n 40-40", "--figures needs --book"),
+    ("-s 7 -d 3-1", "--differences needs --book"),
+    ("--book 2 -s 7 --key", "leave out --key"),
+    ("--book 2 --key", "leave out --key"),
+    ("--book 2 -s 1000000000", "at most 999999999"),
+    ("--book 2 -s 18446744073709551615", "at most 999999999"),
+    ("--book 1", "2 to 99"),
+    ("--book 100", "2 to 99"),
+    ("--book 2-5", "--book has to be an integer"),
+    ("--book 2 -n 11-40", "12 to 120"),
+    ("--book 2 -n 40-121", "12 to 120"),
+    ("--book 2 -d 6-1", "1 to 5"),
+    ("--book 2 -d 5-0", "1 to 5"),
+    ("--book 2 -d -1", "1 to 5"),
+    ("--book 2 -n 12-", "joined by a dash"),
+    ("--book 2 -n 12--40", "joined by a dash"),
+    ("--book 2 -n 12-+40", "joined by a dash"),
+    ("--book 2 -n 12-20-40", "joined by a dash"),
+    ("--book 2 -n 12..40", "joined by a dash"),
+    ("--book 2 -n 12-99999999999999999999", "joined by a dash"),
+  )
+  with_tool(() => {
+    refusal = run_command(arguments)
+    expect refusal.exit_code == 2 and refusal.stdout == "" and refusal.stderr.contains(reason)
+  })
+}
+
+test "the help shows how to ask for a book" with scenarios {
+  with_tool(() => {
+    expect run_command("--help").stdout.contains("--book 5 -s 7 -n 12-40 -d 3-1")
+  })
+}
