@@ -70,9 +70,10 @@ pub fn key_page(puzzle: Puzzle) -> Text {
   var pen = sheets.pen_for(puzzle.recipe)
   crowd: Html = "<g transform='{shrink}'>\n{marked_crowd(puzzle, edit pen)}</g>\n"
 
-  answer = "The twins are {number(first)} and {number(second)}."
+  answer = sheets.subtitle("The twins are {number(first)} and {number(second)}.")
   content = [crowd, notes(puzzle, top: body.top + crowd_height)]
-  sheets.sheet(puzzle.recipe, "The Answer", answer, content, pen)
+  foot = sheets.recipe_foot(puzzle.recipe)
+  sheets.sheet(puzzle.recipe.mode, "The Answer", "{answer}\n{content}\n{foot}", pen)
 }
 
 fn marked_crowd(puzzle: Puzzle, edit pen: Pen) -> Html {

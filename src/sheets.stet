@@ -2,6 +2,7 @@
 import fnv
 import markup
 import ./art
+import ./books { Book }
 import ./figures { Mode }
 import ./layout { Area, Layout, body }
 import ./portraits { portrait }
@@ -10,7 +11,15 @@ import ./shapes { Color, Pen, Shape, line, patch }
 
 pub const middle = body.left + body.width / 2
 
-pub fn puzzle_page(puzzle: Puzzle) -> Text {
+pub fn puzzle_page(puzzle: Puzzle) -> Text { page_with_foot(puzzle, recipe_foot(puzzle.recipe)) }
+
+pub fn book_page(book: Book, puzzle_number: Int) -> Text {
+  foot: Html =
+    "<text x='{middle}' y='1158' font-size='24' font-weight='bold'>Puzzle {puzzle_number}</text>"
+  page_with_foot(book.puzzle(puzzle_number), foot)
+}
+
+fn page_with_foot(puzzle: Puzzle, foot: Html) -> Text {
   places = layout.arrange(puzzle.recipe.size, body)
   var pen = pen_for(puzzle.recipe), content: List<Html> = [snow(places, body, puzzle.recipe.mode)]
   for place, figure in draw_crowd(puzzle, edit pen) {
@@ -18,7 +27,7 @@ pub fn puzzle_page(puzzle: Puzzle) -> Text {
   }
 
   task = "Only two of these {puzzle.recipe.size} gift bearers are exactly alike. Can you find them?"
-  sheet(puzzle.recipe, "Find the Twins", task, content, pen)
+  sheet(puzzle.recipe.mode, "Find the Twins", "{subtitle(task)}\n{content}\n{foot}", pen)
 }
 
 // A page and its key both begin by drawing the crowd, so the ids that they share mean the same.
@@ -60,8 +69,8 @@ fn snow(places: Layout, area: Area, mode: Mode) -> Html {
 }
 
 // `pen` has to be the one that drew `content`.
-pub fn sheet(recipe: Recipe, title: Str, subtitle: Str, content: [Html], take pen: Pen) -> Text {
-  flags = pen.draw(shapes.for_mode(bunting(), recipe.mode))
+pub fn sheet(mode: Mode, title: Str, content: Html, take pen: Pen) -> Text {
+  flags = pen.draw(shapes.for_mode(bunting(), mode))
   document: Html = """
     <svg xmlns='http://www.w3.org/2000/svg' width='210mm' height='297mm' viewBox='0 0 840 1188'
       font-family='Georgia, Times New Roman, serif' text-anchor='middle'>
@@ -69,14 +78,18 @@ pub fn sheet(recipe: Recipe, title: Str, subtitle: Str, content: [Html], take pe
     <rect width='840' height='1188' fill='#ffffff'/>
     {flags}<g transform='matrix(-1 0 0 1 840 0)'>{flags}</g>
     <text x='{middle}' y='80' font-size='46' font-weight='bold'>{title}</text>
-    <text x='{middle}' y='114' font-size='18'>{subtitle}</text>
     {content}
-    <text x='{middle}' y='1154' font-size='11'>{describe(recipe)}</text>
     {pen.definitions()}
     </svg>
 
     """
   document.xml()
+}
+
+pub fn subtitle(words: Str) -> Html { "<text x='{middle}' y='114' font-size='18'>{words}</text>" }
+
+pub fn recipe_foot(recipe: Recipe) -> Html {
+  "<text x='{middle}' y='1154' font-size='11'>{describe(recipe)}</text>"
 }
 
 // Gives all that's needed to make the puzzle again.

@@ -1,3 +1,4 @@
+import ./books { Plan, make_book }
 import ./canvas { can_tell_apart }
 import ./casting { make_puzzle }
 import ./reading {
@@ -130,3 +131,32 @@ test "a black-and-white page has no color, and no gray" {
 
 expect describe(Recipe { seed: 9, differences: 2, mode: :black_and_white })
   == "Puzzle 9 · 40 figures · near matches have 2 differences · black and white"
+
+test "a book's page is the single page, with only its number at the foot" (recipe: Recipe) {
+  set_time_limit(120s)
+  plan = Plan {
+    seed: Int(recipe.seed % 1_000_000_000),
+    size: 2,
+    figures: (12, recipe.size),
+    differences: (5, recipe.differences),
+    mode: recipe.mode,
+  }
+
+  page = book_page(make_book(plan), 2)
+  single = puzzle_page(make_puzzle(plan.recipe(2)))
+  expect page.lines().filter(line => not line.contains(">Puzzle "))
+    == single.lines().filter(line => not line.contains(">Puzzle "))
+  expect page.count(">Puzzle ") == 1 and between(page, ">Puzzle ", "<") == "2"
+}
+
+test "a book's page has a large number, which is clear of a crowd of any size" {
+  set_time_limit(120s)
+  size = each(12..=120)
+  marks = marks_on(book_page(make_book(Plan { seed: 3, size: 2, figures: (12, size) }), 2))
+  expect_nothing_hidden(marks)
+
+  foot = marks[marks.size - 1]
+  expect foot.form is :words(text, _, _) and text == "Puzzle 2"
+  expect foot.style.font_size >= 6.0 * viewer.units_per_mm
+  expect foot.bounds().top >= F64(body.top + body.height)
+}
