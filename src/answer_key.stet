@@ -84,10 +84,9 @@ fn marked_crowd(puzzle: Puzzle, edit pen: Pen) -> Html {
   for place, drawing in sheets.draw_crowd(puzzle, edit pen) {
     var figure = drawing
     if place == puzzle.twins.0 or place == puzzle.twins.1 {
-      circle = ring(art.whole_figure, thickness: 6, mode)
-      circles.push("<g class='twin' transform='{places.transform(place)}'>{circle}</g>\n")
+      circles.push(twin_circle(places.transform(place), mode))
     } else if impostors.has(place) {
-      figure = spotlight(figure, spoilers_at(puzzle, place), mode, edit pen)
+      figure = spotlight(figure, puzzle, place, edit pen)
     } else {
       figure = "<g opacity='0.18'>{figure}</g>"
     }
@@ -99,11 +98,17 @@ fn marked_crowd(puzzle: Puzzle, edit pen: Pen) -> Html {
   "{circles}{crowd}"
 }
 
+pub const circle_thickness = 6
+
+pub fn twin_circle(transform: Str, mode: Mode) -> Html {
+  "<g class='twin' transform='{transform}'>{ring(art.whole_figure, circle_thickness, mode)}</g>\n"
+}
+
 // Dims an impostor, except inside a ring around each of its mistakes.
-fn spotlight(figure: Html, found: [Spoiler], mode: Mode, edit pen: Pen) -> Html {
-  spots = found.map(spoiler => art.spot(spoiler.has.feature))
+pub fn spotlight(figure: Html, puzzle: Puzzle, place: Int, edit pen: Pen) -> Html {
+  spots = spoilers_at(puzzle, place).map(spoiler => art.spot(spoiler.has.feature))
   details = spots.map(spot => pen.clip(figure, spot.outline()))
-  rings = spots.map(spot => ring(spot, thickness: 2, mode))
+  rings = spots.map(spot => ring(spot, thickness: 2, puzzle.recipe.mode))
   "<g opacity='0.5'>{figure}</g>{details}<g stroke-dasharray='5 2'>{rings}</g>"
 }
 
@@ -117,20 +122,26 @@ fn note_font_size(mistakes: Int) -> Int {
   if mistakes <= 3 { 16 } else { 13 }
 }
 
+pub const notes_title = "The closest impostors"
+
 fn notes(puzzle: Puzzle, top: Int) -> Html {
   var lines = List<Html>()
   for row, place in puzzle.impostors() {
-    (mistake, correction) = explain(place, spoilers_at(puzzle, place))
+    (mistake, correction) = note(puzzle, place)
     y = top + 12 + note_height * (row + 1)
     lines.push("<text x='{middle}' y='{y}'>{mistake}</text>\n")
     lines.push("<text x='{middle}' y='{y + 19}' font-style='italic'>{correction}</text>\n")
   }
 
   """
-    <text x='{middle}' y='{top + 28}' font-size='20' font-weight='bold'>The closest impostors</text>
+    <text x='{middle}' y='{top + 28}' font-size='20' font-weight='bold'>{notes_title}</text>
     <g font-size='{note_font_size(puzzle.recipe.differences)}'>
     {lines}</g>
     """
+}
+
+pub fn note(puzzle: Puzzle, place: Int) -> (Text, Text) {
+  explain(place, spoilers_at(puzzle, place))
 }
 
 // Returns one sentence, in two lines.

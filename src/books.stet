@@ -34,6 +34,18 @@ fn Plan.progress(self, number: Int, length: Int) -> Int {
   (2 * length * (number - 1) + steps) / (2 * steps)
 }
 
+pub const answers_per_sheet = 3
+
+pub fn Plan.solution_sheets(self) -> Int { @size.ceil_div(answers_per_sheet) }
+
+// Returns the numbers of the puzzles that a sheet of solutions answers. Sheets count from 1 too.
+pub fn Plan.answered_on(self, sheet: Int) -> List<Int> {
+  require 1 <= sheet <= @solution_sheets()
+
+  earlier = answers_per_sheet * (sheet - 1)
+  List.filled_by(min(answers_per_sheet, @size - earlier), at => earlier + at + 1)
+}
+
 pub type Book { pub readonly plan: Plan, puzzles: List<Puzzle> }
 
 // Fails if any of its puzzles can't be made.

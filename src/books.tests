@@ -35,3 +35,9 @@ test "a book's puzzle is the one that its recipe gives alone" {
     expect book.puzzle(at + 1).crowd == casting.make_puzzle(recipe).crowd
   }
 }
+
+test "the solutions answer each puzzle once, in order, and three to a sheet" {
+  plan = Plan { seed: 7, size: each(2..=99) }
+  answered = List.filled_by(plan.solution_sheets(), at => plan.answered_on(at + 1))
+  expect answered == List.filled_by(plan.size, at => at + 1).chunks(3).map(three => copy three)
+}

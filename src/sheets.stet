@@ -53,7 +53,7 @@ pub fn numbered(figure: Html, places: Layout, place: Int) -> Html {
 pub const sky_color = Color.haze
 
 // A sky with a bank of snow for each row to stand on. Line art is clearer with nothing behind it.
-fn snow(places: Layout, area: Area, mode: Mode) -> Html {
+pub fn snow(places: Layout, area: Area, mode: Mode) -> Html {
   if mode is :black_and_white { return "" }
 
   depth = F64(art.height - 22) * places.scale
@@ -93,7 +93,7 @@ pub fn recipe_foot(recipe: Recipe) -> Html {
 }
 
 // Gives all that's needed to make the puzzle again.
-fn describe(recipe: Recipe) -> Text {
+pub fn describe(recipe: Recipe) -> Text {
   differences = recipe.differences.with_noun("difference", "differences")
   mode = recipe.mode.name.replace("_", " ")
   "Puzzle {recipe.seed} · {recipe.size} figures · near matches have {differences} · {mode}"
