@@ -6,7 +6,8 @@ import ./books { Book, BookSize, Plan, make_book }
 import ./casting
 import ./figures { Mode }
 import ./puzzles { Puzzle, Recipe }
-import ./sheets { puzzle_page }
+import ./sheets { book_page, puzzle_page }
+import ./solutions { solutions_sheet }
 import ./spans { Span }
 
 type FigureSpan = Span where it.is_within(12, 120), "must be 12 to 120"
@@ -14,10 +15,11 @@ type DifferenceSpan = Span where it.is_within(1, 5), "must be 1 to 5"
 
 // Makes an SVG page of gift bearers, only two of whom are exactly alike.
 //
-// With --book it makes a book of them, from easy to hard, and lists each puzzle's options and
-// twins. Then -n and -d may each be a range, from the first puzzle to the last:
+// With --book it makes a whole book, from easy to hard, as in: --book 5 -s 7 -n 12-40 -d 3-1
+// Then -n and -d may each be a range, from the first puzzle to the last, and the seed is at most
+// 999999999. It lists each puzzle's options and twins, or with --out it saves the pages and their
+// solutions, in a folder of the book's own.
 //
-//     twins --book 5 -s 7 -n 12-40 -d 3-1
 data Options {
   // the puzzle's or the book's number, which is random if it's left out
   seed: u64?,
@@ -27,11 +29,11 @@ data Options {
   differences: DifferenceSpan = Span { first: 1 },
   // draw line art, in which no difference depends on color
   black_and_white: Bool,
-  // save the page and its key in this folder, and print their names
+  // save the page and its key, or the book, in this folder, and print their names
   out: cli.File?,
   // print the key in place of the page
   key: Bool,
-  // make a book of this many puzzles, whose seed is at most 999999999
+  // make a book of this many puzzles
   book: BookSize?,
 }
   where not key or book is none, "a book has solutions in place of keys, so leave out --key",
@@ -43,8 +45,7 @@ data Options {
     differences.ends().0 >= differences.ends().1,
     "a book can't get easier, so --differences can't rise",
     book is none or seed is none or (seed is some(number) and number <= books.max_seed),
-    "a book's --seed must be at most 999999999",
-    book is none or out is none, "--out can't save a book yet"
+    "a book's --seed must be at most 999999999"
 
 Options is cli.Cli {
   seed as "-s --seed",
@@ -111,21 +112,78 @@ fn save(options: Options, path: Path) {
   io.write_stdout("{path}/{page_name(recipe)}\n{path}/{key_name(recipe)}\n")
 }
 
-// Both files are written before any earlier one is touched. Then the old page goes, the key takes
-// its place, and the page comes last, so that a run that's cut short can't leave a page with no
-// key, or with another's key.
 fn save_pair(puzzle: Puzzle, folder: io.Folder) {
-  recipe = puzzle.recipe
+  page = Sheet { name: page_name(puzzle.recipe), svg: puzzle_page(puzzle) }
+  save_with_key([page], Sheet { name: key_name(puzzle.recipe), svg: key_page(puzzle) }, folder)
+}
+
+data Sheet { name: Text, svg: Text }
+
+// All the files are written before any earlier one is touched. Then the old pages go, the key takes
+// its place, and the pages come last, so that a run that's cut short can't leave a page with no
+// key, or with another's key.
+//
+// Give it only a few pages. A batch that reaches 64 MiB is put in place early, before the key.
+fn save_with_key(pages: [Sheet], key: Sheet, folder: io.Folder) {
   options = file_changes.SaveOptions { mode: 0o666 }
 
-  // Each batch puts its file in place as its block ends.
+  // Each batch puts its files in place as its block ends.
   file_changes.save_many((edit last) => {
-    last.stage(folder, page_name(recipe), options, add => add(puzzle_page(puzzle)))
+    for page in pages { last.stage(folder, page.name, options, add => add(page.svg)) }
     file_changes.save_many((edit first) => {
-      first.stage(folder, key_name(recipe), options, add => add(key_page(puzzle)))
-      folder.remove(page_name(recipe))
+      first.stage(folder, key.name, options, add => add(key.svg))
+      for page in pages { folder.remove(page.name) }
     })
   })
+}
+
+// As a page's name does, this gives all that chooses the book, so that no two share a folder.
+fn book_name(plan: Plan) -> Text {
+  usual = Plan { seed: plan.seed, size: plan.size }
+  var name = "twins-{plan.seed}-book{plan.size}"
+  if plan.figures != usual.figures { name.add("-n{Span.between(plan.figures)}") }
+  if plan.differences != usual.differences { name.add("-d{Span.between(plan.differences)}") }
+  if plan.mode is :black_and_white { name.add("-b") }
+  name
+}
+
+fn book_page_name(number: Int) -> Text { "puzzle-{number.zero_pad(2)}.svg" }
+
+fn solutions_name(sheet: Int) -> Text { "solutions-{sheet.zero_pad(2)}.svg" }
+
+// Picks a seed whose book isn't in the folder yet.
+fn unused_book_seed(options: Options, size: BookSize, folder: io.Folder) -> u64 {
+  var seed = random_seed()
+  while folder.exists(book_name(options.plan(size, seed))) { seed += 1 }
+  seed
+}
+
+fn save_book(options: Options, size: BookSize, path: Path) {
+  shelf = io.Folder.open_or_create(path)
+
+  // Another run may be picking the same seed, or saving the same book.
+  _lock = shelf.lock()
+
+  plan = options.plan(size, options.seed else unused_book_seed(options, size, shelf))
+  book = make_book(plan)
+  name = book_name(plan)
+  shelf.make_folders(name)
+  save_sheets(book, shelf.subfolder(name))
+
+  files = List.filled_by(plan.size, at => book_page_name(at + 1))
+    + List.filled_by(plan.solution_sheets(), at => solutions_name(at + 1))
+  io.write_stdout(files.map(file => "{path}/{name}/{file}\n").join(""))
+}
+
+// Each sheet of solutions is saved as the key of the pages that it answers.
+fn save_sheets(book: Book, folder: io.Folder) {
+  for sheet in 1..=book.plan.solution_sheets() {
+    pages = book.plan.answered_on(sheet)
+      .map(number => Sheet { name: book_page_name(number), svg: book_page(book, number) })
+
+    key = Sheet { name: solutions_name(sheet), svg: solutions_sheet(book, sheet) }
+    save_with_key(pages, key, folder)
+  }
 }
 
 // Lists the options that make each puzzle alone, and its twins.
@@ -145,7 +203,11 @@ fn contents(book: Book) -> Text {
 
 fn run(options: Options) {
   if options.book is some(size) {
-    io.write_stdout(contents(make_book(options.plan(size, options.seed else random_seed()))))
+    if options.out is some(folder) {
+      save_book(options, size, folder.path())
+    } else {
+      io.write_stdout(contents(make_book(options.plan(size, options.seed else random_seed()))))
+    }
   } else if options.out is some(folder) {
     save(options, folder.path())
   } else {

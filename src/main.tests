@@ -10,6 +10,8 @@ fn with_tool(scene: fn()) {
   scenarios.run(main, autostart: false, files: [("taken", "a")], scene)
 }
 
+fn saved_files() -> Map<Text, List<u8>> { main_host().edit_disk((edit disk) => disk.files) }
+
 fn page_for(recipe: Recipe) -> Text { puzzle_page(casting.make_puzzle(recipe)) }
 
 fn key_for(recipe: Recipe) -> Text { key_page(casting.make_puzzle(recipe)) }
@@ -58,11 +60,11 @@ test "--key prints the key of a page that's named by its seed" with scenarios {
 // Expects a run to save just what the same options print, and to leave every other file alone.
 fn expect_save(options: Str, stem: Str) {
   (page, key) = ("book/{stem}.svg", "book/{stem}-key.svg")
-  var expected = main_host().edit_disk((edit disk) => disk.files)
+  var expected = saved_files()
   expected[page] = run_command(options).stdout.into_bytes()
   expected[key] = run_command("{options} --key").stdout.into_bytes()
   expect run_command("{options} --out book") == CommandResult { stdout: "{page}\n{key}\n" }
-  expect main_host().edit_disk((edit disk) => disk.files) == expected
+  expect saved_files() == expected
 }
 
 test "a file's name gives its seed, and each option that isn't the default" with scenarios {
@@ -264,7 +266,7 @@ fn expect_lines(arguments: Str, lines: [Str]) {
 
 test "--book lists each puzzle's options and twins, and saves nothing" with scenarios {
   with_tool(() => {
-    before = main_host().edit_disk((edit disk) => disk.files)
+    before = saved_files()
     expect_lines("--book 5 -s 7 -n 12-40 -d 3-1", [
       "Puzzle 1: -s 701 -n 12 -d 3, twins 7 and 12",
       "Puzzle 2: -s 702 -n 19 -d 2, twins 2 and 19",
@@ -281,7 +283,7 @@ test "--book lists each puzzle's options and twins, and saves nothing" with scen
       "Puzzle 1: -s 99999999901 -n 12 -d 5, twins 3 and 6",
       "Puzzle 2: -s 99999999902 -n 120 -d 1, twins 30 and 33",
     ])
-    expect main_host().edit_disk((edit disk) => disk.files) == before
+    expect saved_files() == before
   })
 }
 
@@ -322,14 +324,112 @@ test "a wrong book or range is refused, with the reason" with scenarios {
     ("--book 2 -n 12..40", "joined by a dash"),
     ("--book 2 -n 12-99999999999999999999", "joined by a dash"),
   )
+  out = each("", " -o out")
   with_tool(() => {
-    refusal = run_command(arguments)
+    before = saved_files()
+    refusal = run_command(arguments + out)
     expect refusal.exit_code == 2 and refusal.stdout == "" and refusal.stderr.contains(reason)
+    expect saved_files() == before
   })
 }
 
 test "the help shows how to ask for a book" with scenarios {
   with_tool(() => {
     expect run_command("--help").stdout.contains("--book 5 -s 7 -n 12-40 -d 3-1")
+  })
+}
+
+// Returns each of a book's files, in the order that they're listed.
+fn files_for(plan: Plan, folder: Str) -> List<(Text, Text)> {
+  book = make_book(plan)
+  pages = List.filled_by(plan.size, at => {
+    ("{folder}/puzzle-{(at + 1).zero_pad(2)}.svg", book_page(book, at + 1))
+  })
+
+  pages + List.filled_by((plan.size + 2) / 3, at => {
+    ("{folder}/solutions-{(at + 1).zero_pad(2)}.svg", solutions_sheet(book, at + 1))
+  })
+}
+
+// Expects a run to save just this book, and to leave every other file alone.
+fn expect_book(arguments: Str, plan: Plan, folder: Str) {
+  files = files_for(plan, folder)
+  var expected = saved_files()
+  for (name, svg) in files { expected[name] = copy svg.bytes }
+  expect_lines(arguments, files.map(file => file.0[..]))
+  expect saved_files() == expected
+}
+
+test "--out saves a book in a folder of its own, and prints its pages and then its solutions"
+    with scenarios {
+  with_tool(() => {
+    expect run_command("-s 7 -n 12 -o out").exit_code == 0
+    expect_book(
+      "--book 4 -s 7 -n 12-40 -d 3-1 -o out",
+      Plan { seed: 7, size: 4, figures: (12, 40), differences: (3, 1) },
+      "out/twins-7-book4-n12-40-d3-1",
+    )
+    expect_book(
+      "--book 3 -s 7 -n 40-40 -d 2-2 -b -o out",
+      Plan { seed: 7, size: 3, differences: (2, 2), mode: :black_and_white },
+      "out/twins-7-book3-d2-b",
+    )
+    expect_book("--book 2 -s 7 -o out", Plan { seed: 7, size: 2 }, "out/twins-7-book2")
+    expect_book(
+      "--book 2 -s 7 -n 40-41 -d 1-1 -o out",
+      Plan { seed: 7, size: 2, figures: (40, 41) },
+      "out/twins-7-book2-n40-41",
+    )
+  })
+}
+
+const small_book = Plan { seed: 7, size: 4, figures: (12, 12) }
+const small_book_command = "--book 4 -s 7 -n 12 -o out"
+const small_book_folder = "out/twins-7-book4-n12"
+
+test "saving a book again replaces its own files, and no others" with scenarios {
+  with_tool(() => {
+    for name in ["puzzle-02.svg", "solutions-02.svg", "puzzle-05.svg", "cover.svg"] {
+      write_file("{small_book_folder}/{name}", "earlier")
+    }
+
+    for _ in 0..2 {
+      expect_book(small_book_command, small_book, small_book_folder)
+    }
+  })
+}
+
+test "no two books share a folder, even where their numbers could run together" {
+  crowds: List<(Int, Int)> = [(12, 12), (12, 40), (12, 120), (40, 40), (40, 120), (120, 120)]
+  var names = Set<Text>()
+  for seed in [1, 11, 12, 112] {
+    for size in [2, 12, 21, 22] {
+      for figures in crowds {
+        for differences in [(1, 1), (2, 1), (2, 2), (5, 1), (5, 2)] {
+          for mode in Mode.all {
+            names.add(book_name(Plan { seed, size, figures, differences, mode }))
+          }
+        }
+      }
+    }
+  }
+
+  expect names.size == 4 * 4 * 6 * 5 * 2
+}
+
+test "books with no seed only get new folders, even at once" with scenarios {
+  scenarios.run(unlucky_main, autostart: false, () => {
+    write_file("out/twins-0-book2-n12/cover.svg", "earlier")
+    write_file("out/twins-2-book2-n12", "earlier")
+    var expected = saved_files()
+    for seed in [1, 3] {
+      plan = Plan { seed, size: 2, figures: (12, 12) }
+      for (name, svg) in files_for(plan, "out/twins-{seed}-book2-n12") {
+        expected[name] = copy svg.bytes
+      }
+    }
+
+    runs = tasks.map_index(2, _ => run_command("--book 2 -n 12 -o out"))
+    expect runs.all(run => run.exit_code == 0) and saved_files() == expected
   })
 }

@@ -3,6 +3,11 @@
 // `last` is none for a single number.
 pub data Span { first: Int, last: Int? = none }
 
+// Equal ends make a single number.
+pub fn Span.between(ends: (Int, Int)) -> Span {
+  Span { first: ends.0, last: if ends.1 == ends.0 { none } else { ends.1 } }
+}
+
 // A single number is both of its ends.
 pub fn Span.ends(self) -> (Int, Int) { (@first, @last else @first) }
 
