@@ -433,3 +433,83 @@ test "books with no seed only get new folders, even at once" with scenarios {
     expect runs.all(run => run.exit_code == 0) and saved_files() == expected
   })
 }
+
+// Stands for a book that an earlier release saved under the same name, with other crowds.
+fn stale_files() -> List<(Text, Text)> {
+  files_for(small_book, small_book_folder).map(((name, _)) => (name, "an earlier {name}"))
+}
+
+// Expects each page that's there to have the solutions that were made with it.
+fn expect_every_page_answered() {
+  editions = [files_for(small_book, small_book_folder), stale_files()]
+  for at in 0..small_book.size {
+    page = read_file(editions[0][at].0) else continue
+    edition = editions.first_where(files => files[at].1 == page) else panic("a page is damaged")
+    (name, solutions) = edition[small_book.size + at / 3]
+    expect read_file(name) == solutions
+  }
+}
+
+test "whatever fails while a book is saved, no page lacks its answer, and a second run ends it"
+    with scenarios {
+  set_time_limit(120s)
+  was_saved_before = each(false, true)
+  with_tool(() => {
+    if was_saved_before {
+      for (name, svg) in stale_files() { write_file(name, svg) }
+    }
+
+    simulate(() => { _ = run_command(small_book_command) })
+    expect_every_page_answered()
+    expect run_command(small_book_command).exit_code == 0
+    for (name, svg) in files_for(small_book, small_book_folder) { expect read_file(name) == svg }
+  })
+}
+
+test "a book that runs out of room keeps every page that it had, each with its answer"
+    with scenarios {
+  set_time_limit(120s)
+  sizes = files_for(small_book, small_book_folder).map(file => file.1.size)
+  room = each(0, sizes[0], sizes[..3].sum(), sizes[..3].sum() + sizes[4] + 1000)
+  with_tool(() => {
+    for (name, svg) in stale_files() { write_file(name, svg) }
+    main_host().edit_disk((edit disk) => { disk.free_bytes = room })
+    refusal = run_command(small_book_command)
+    expect refusal.exit_code == 3 and refusal.stdout == ""
+    expect stale_files().all(file => read_file(file.0) is not none)
+    expect_every_page_answered()
+  })
+}
+
+test "a book's file that's read-only, or is a link, isn't replaced"
+    with Fs, Disk, FileInfo, FileControl = FakeDisk.new() {
+  name = each("puzzle-01.svg", "puzzle-03.svg", "solutions-01.svg")
+  for (path, svg) in stale_files() { Fs.files[path] = copy svg.bytes }
+  if each(false, true) {
+    file_details.chmod("out/twins-7-book4-n12/{name}", 0o444)
+  } else {
+    io.remove("out/twins-7-book4-n12/{name}")
+    file_details.make_symlink("puzzle-04.svg", "out/twins-7-book4-n12/{name}")
+  }
+
+  before = copy Fs.files
+  folder = io.Folder.open_to_edit("out/twins-7-book4-n12")
+  expect save_sheets(make_book(small_book), folder) fails io.Error { .. }
+  expect Fs.files == before
+}
+
+test "a book isn't saved through a link to another book's folder"
+    with Fs, Disk, FileInfo, FileControl = FakeDisk.new() {
+  Fs.files["out/twins-8-book2/puzzle-01.svg"] = copy "another book's page".bytes
+  file_details.make_symlink("twins-8-book2", "out/twins-7-book2")
+  before = copy Fs.files
+  options = Options { seed: 7, black_and_white: false, out: none, key: false, book: 2 }
+  expect save_book(options, 2, "out") fails io.Error { .. }
+  expect Fs.files == before
+}
+
+test "two runs that save books at once don't mix their pages and solutions" with scenarios {
+  set_time_limit(120s)
+  second = each("--book 2 -s 7 -n 12 -o out", "--book 2 -s 7 -n 12 -b -o out")
+  with_tool(() => scenarios.check_concurrent("--book 2 -s 7 -n 12 -o out", second))
+}

@@ -1,0 +1,31 @@
+#!/bin/sh
+# Has the built program, $PROGRAM, save the largest book. Solves each page from its SVG alone, and
+# compares the answer with the solutions' and the contents'. It starts in an empty folder.
+set -e
+
+options='--book 99 --seed 999999999 --figures 120 --differences 5-1'
+book=out/twins-999999999-book99-n120-d5-1
+
+# Prints the numbers of every figure that's drawn just like an earlier one, and of that one.
+solve() {
+  grep -A 1 "class='figure'" "$1" | grep '^<g stroke-width' |
+    awk '$0 in seen { print seen[$0] " and " NR } { seen[$0] = NR }'
+}
+
+"$PROGRAM" $options > contents
+"$PROGRAM" $options --out out > listed
+ls -A "$book" | sed "s|^|$book/|" | cmp - listed
+test "$(wc -l < listed)" -eq 132
+test "$(wc -l < contents)" -eq 99
+
+for number in $(seq 99); do
+  page=$(printf '%s/puzzle-%02d.svg' "$book" "$number")
+  sheet=$(printf '%s/solutions-%02d.svg' "$book" $(((number + 2) / 3)))
+  twins=$(solve "$page")
+  grep -q ">Puzzle $number<" "$page"
+  grep -q "^Puzzle $number: .*, twins $twins\$" contents
+  test "$(grep -o ">Puzzle $number: [^<]*" "$sheet")" = ">Puzzle $number: the twins are $twins."
+done
+
+# No puzzle is answered twice.
+test "$(cat "$book"/solutions-*.svg | grep -c '>Puzzle ')" -eq 99
