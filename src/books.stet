@@ -17,8 +17,20 @@ pub data Plan {
   mode: Mode = :color,
 } where figures.0 <= figures.1, differences.0 >= differences.1
 
+// Whether `value` is the whole number nearest to the point `step / steps` of the way along a range.
+// Of two that are as near, it's the one toward the range's end.
+spec fn is_nearest(value: Int, range: (Int, Int), step: Int, steps: Int) -> Bool {
+  excess = value * steps - (range.0 * (steps - step) + range.1 * step)
+  if range.0 <= range.1 { -steps < 2 * excess <= steps } else { -steps <= 2 * excess < steps }
+}
+
 pub fn Plan.recipe(self, number: Int) -> Recipe {
   require 1 <= number <= @size
+
+  claim result.seed == 100 * @seed + number and result.mode == @mode
+  claim is_nearest(result.size, @figures, number - 1, @size - 1)
+  claim is_nearest(result.differences, @differences, number - 1, @size - 1)
+  claim never panics
 
   Recipe {
     seed: u64(100 * @seed + number),
@@ -34,6 +46,13 @@ fn Plan.progress(self, number: Int, length: Int) -> Int {
   (2 * length * (number - 1) + steps) / (2 * steps)
 }
 
+// A reader who has several volumes never meets a recipe twice.
+pub proof fn no_recipe_repeats(a: Plan, in_a: Int, b: Plan, in_b: Int) {
+  require 1 <= in_a <= a.size, 1 <= in_b <= b.size, a.seed != b.seed or in_a != in_b
+
+  claim a.recipe(in_a).seed != b.recipe(in_b).seed
+}
+
 pub const answers_per_sheet = 3
 
 pub fn Plan.solution_sheets(self) -> Int { @size.ceil_div(answers_per_sheet) }
@@ -42,17 +61,48 @@ pub fn Plan.solution_sheets(self) -> Int { @size.ceil_div(answers_per_sheet) }
 pub fn Plan.answered_on(self, sheet: Int) -> List<Int> {
   require 1 <= sheet <= @solution_sheets()
 
+  // Only the last sheet may have fewer than three, and none answers a puzzle that isn't there.
+  claim result.size == 3 or (sheet == @solution_sheets() and 1 <= result.size < 3)
+  claim every at, number in result { number == 3 * (sheet - 1) + at + 1 and number <= @size }
+
   earlier = answers_per_sheet * (sheet - 1)
   List.filled_by(min(answers_per_sheet, @size - earlier), at => earlier + at + 1)
 }
 
+// Every puzzle is answered on one of the book's sheets, and nowhere else.
+pub proof fn is_answered_once(plan: Plan, number: Int, sheet: Int, at: Int) {
+  require 1 <= number <= plan.size, 1 <= sheet <= plan.solution_sheets()
+
+  claim 1 <= (number + 2) / 3 <= plan.solution_sheets()
+  claim (0 <= at < plan.answered_on(sheet).size and plan.answered_on(sheet)[at] == number)
+    == (sheet == (number + 2) / 3 and at == (number - 1) % 3)
+}
+
 pub type Book { pub readonly plan: Plan, puzzles: List<Puzzle> }
+  claim @puzzles.size == @plan.size
+  claim every at, puzzle in @puzzles { puzzle.recipe == @plan.recipe(at + 1) }
 
 // Fails if any of its puzzles can't be made.
 pub fn make_book(plan: Plan) -> Book {
+  claim if succeeds { result.plan == plan }
+
   var made = List<Puzzle>()
   for number in 1..=plan.size { made.push(casting.make_puzzle(plan.recipe(number))) }
   Book { plan, puzzles: made }
 }
 
-pub fn Book.puzzle(self, number: Int) -> read Puzzle { @puzzles[number - 1] }
+pub fn Book.puzzle(self, number: Int) -> read Puzzle {
+  require 1 <= number <= @plan.size
+
+  claim result.recipe == @plan.recipe(number)
+
+  @puzzles[number - 1]
+}
+
+// No puzzle has fewer figures or more differences than the one before it.
+pub proof fn never_gets_easier(book: Book, number: Int) {
+  require 2 <= number <= book.plan.size
+
+  claim book.puzzle(number).crowd.size >= book.puzzle(number - 1).crowd.size
+  claim book.puzzle(number).recipe.differences <= book.puzzle(number - 1).recipe.differences
+}
