@@ -8,6 +8,7 @@ Makes a page for an activity book: a crowd of cartoon gift bearers, only two of 
     tmp/twins --seed 7 > page.svg                   # prints puzzle 7
     tmp/twins --seed 7 --key > key.svg              # prints its key
     tmp/twins -n 15 -d 3 --black-and-white -o book  # an easy one, to color in
+    tmp/twins --book 12 -n 12-60 -d 3-1 -o books    # a whole book, from easy to hard
 
 | Option | Meaning |
 |-|-|
@@ -17,12 +18,31 @@ Makes a page for an activity book: a crowd of cartoon gift bearers, only two of 
 | `-b`, `--black-and-white` | Line art, in which no difference depends on color |
 | `-o`, `--out FOLDER` | Saves the page and its key there. With `--seed` it replaces any files with their two names, and otherwise it picks a seed whose names are free |
 | `-k`, `--key` | Prints the key in place of the page. Give it the page's seed and options, which are at the page's foot |
+| `--book P` | Makes a book of 2 to 99 puzzles, as described below |
 
 A file's name says which puzzle it is. After the seed comes `-nN` if the figures aren't 40, `-dN` if the differences aren't 1, `-b` for black and white, and `-key` for the key. So `-s 5` saves `twins-5.svg` and `twins-5-key.svg`, and `-s 5 -n 15 -d 3 -b` saves `twins-5-n15-d3-b.svg` and `twins-5-n15-d3-b-key.svg`.
 
 The colors suit readers with red-green color blindness (protanopia or deuteranopia). Other kinds of color blindness are out of scope, though no difference on a black-and-white page depends on color.
 
 It exits with 1 if it finds no fair puzzle, 2 for a wrong option, and 3 if it can't write.
+
+## Books
+With `--book P`, `-n` and `-d` each take a number, or a range from the first puzzle to the last. The puzzles are spread evenly along each range and rounded to whole numbers, with halves going to the harder side. `-b` covers the whole book. A book's seed is at most 999999999, and is random if it's left out. Puzzle k has the seed 100 × that + k, and is just the puzzle that this seed and its options give alone.
+
+Without `--out`, it saves nothing and prints the contents:
+
+    $ tmp/twins --book 3 -s 0 -n 15-20 -d 2 -b
+    Puzzle 1: -s 1 -n 15 -d 2 -b, twins 4 and 10
+    Puzzle 2: -s 2 -n 18 -d 2 -b, twins 2 and 6
+    Puzzle 3: -s 3 -n 20 -d 2 -b, twins 1 and 11
+
+With `--out FOLDER`, the book gets its own folder in there, such as `twins-7-book5-n12-40-d3-1-b`, whose name leaves out the defaults as a page's does. The run prints the paths of its files:
+- `puzzle-01.svg` onward are the pages. Each one's foot says just "Puzzle 1" and so on.
+- `solutions-01.svg` onward have three answers each. An answer shows the twins, circled, and the closest impostors with their mistakes ringed, above the key's notes.
+
+Saving the same book again replaces its own files and no others. With no seed, it picks one whose folder doesn't exist. If any puzzle can't be made, nothing is saved. If a save fails or is interrupted, every page that's there has its answer, and the same options complete the book, with the seed from the folder's name.
+
+A range that gets easier, a range without `--book`, and `--key` with `--book` are refused.
 
 ## How it works
 A figure has one part for each of 22 features, six of which are colors. Earflaps cover the earrings, dark glasses the eyes, a high scarf the mouth, and a tall parcel the coat's fastening.
@@ -33,6 +53,7 @@ A figure has one part for each of 22 features, six of which are colors. Earflaps
 | casting, puzzles | A search that proposes crowds, and the check that accepts only fair ones |
 | art, portraits, shapes | The drawing of each part, the order they're stacked in, and their SVG |
 | layout, sheets, answer_key | Where the figures stand, the page and the key |
+| books, solutions, spans | Which puzzles a book has, its sheets of answers, and ranges on the command line |
 
 ## What's proved, and what's tested
 **Proved,** given the catalog's word on which features are colors and what covers what:
@@ -41,8 +62,10 @@ A figure has one part for each of 22 features, six of which are colors. Earflaps
 - The list of parts that a figure is drawn from holds just those that show.
 - In black and white, figures that differ only in color show the same parts, and a figure's shapes are filled only with ink or white.
 - The list of impostors holds just the twins' near matches, and the list of an impostor's mistakes holds just its differences from them. Each mistake gives the part that the impostor shows, and the part that both twins show in its place.
+- Each puzzle of a book has the seed and the rounded numbers that are described above, and none has fewer figures or more differences than the one before it. Books with different seeds share no recipe.
+- The lists of which puzzles each solutions sheet answers hold every puzzle just once, in order and three to a sheet.
 
-The proofs stop at those lists of parts and shapes. How the parts look, and what's written on the page and the key, is only tested.
+The proofs stop at those lists of parts, shapes and puzzles. How the parts look, how the command line is read, and what's written on the pages, keys and solutions, is only tested.
 
 **Checked on every run,** by a check that's proved to let no other puzzle through:
 - Exactly one pair shows the same parts, and they don't have consecutive numbers.
@@ -63,6 +86,10 @@ The proofs stop at those lists of parts and shapes. How the parts look, and what
 - The key circles the twins, rings just the impostors' mistakes, and words its notes rightly. Whether its text fits is judged by an estimate of the letters' width.
 - Neither a failure while saving nor a second run at the same time leaves a page without its own key.
 - No two puzzles share a file's name, and a save leaves every other file alone.
-- A run with no `--seed` replaces nothing. A save that has no room, or can't replace one of its two files, changes nothing. But a crash or a disk error just as the files are put in place can leave a key with no page, which the same command makes again.
+- A run with no `--seed` replaces nothing. A single puzzle's save that has no room, or can't replace one of its two files, changes nothing. But a crash or a disk error just as the files are put in place can leave a key with no page, which the same command makes again.
+- Single pages and keys are byte for byte what they were before there were books. Three pairs are pinned.
+- A book's page is the single page but for its foot. Its answer is under its own number, names the twins that the page shows, and has the same figures, rings and notes as its key.
+- On a solutions sheet, figures are no smaller than on a page of 120, type is 3 mm or more, and nothing collides or is cut off, even with six impostors of five differences. The letters' width is estimated here too.
+- No two books share a folder, and saving one leaves every other file alone. A kill, a power loss, a failing disk or a second run leaves no page without its answer, and the same command completes the book. A book is saved three pages and their solutions at a time, so a save that fails may have saved some of it.
 
 The tests paint with src/canvas.tests, judge colors with src/sight.tests and read SVG with src/viewer.tests, so none of them tries a real browser, printer or reader. A new part needs its name described in src/art.tests.
