@@ -1,7 +1,7 @@
 # Notes
 
 ## Open questions
-- Is `-n 40-40` without `--book` a range, or just 40? It's refused as a range, as it was before there were books.
+- May a difference on A5 be smaller than a square millimeter? The ticket for A5 sets no limit on the crowd, but A5 halves every area, so a wink changes 1.08 mm² on a page of 66, 0.89 mm² on a page of 67 and 0.57 mm² on a page of 120. Rules 2 and 9 say that every difference can be seen, so an A5 page of more than 66 figures is refused. If the bar is only meant for A4, that limit can go.
 
 The owner has settled the others, and the answers are at the end.
 
@@ -18,8 +18,11 @@ The owner has settled the others, and the answers are at the end.
 10. Every puzzle in a saved book has exactly one answer there, under its own number, and that answer is true of that page. Even a save that fails, is interrupted or races another leaves no page without its answer.
 11. No puzzle in a book has fewer figures or more differences than the one before it.
 12. Saving a book never replaces another book or a single puzzle.
+13. A puzzle that I print on both papers has the same crowd and the same answer on each.
+14. Saving on one paper never replaces what I saved on the other.
+15. On A4, every page, key and book is byte for byte what it was before there was A5.
 
-Every rule for pages and keys, here and below, holds for a book's pages and solutions too.
+Every rule for pages and keys, here and below, holds for a book's pages and solutions too. The sizes below are those on A4, and on A5 they're reduced with the sheet. But the square millimeter that lets a difference be seen on a page is the same on either paper.
 
 ## Other rules
 - Where one figure covers a detail that the other shows, the cover is the one difference.
@@ -27,7 +30,7 @@ Every rule for pages and keys, here and below, holds for a book's pages and solu
 - A near match is more often made by a small change than by a new hat or a new coat color.
 - The twins never have consecutive numbers, and never stand in adjoining rows with their centers less than a column's spacing apart. That rules out the half step beside a short row, and allows true diagonal neighbors.
 - A recipe keeps its crowd, in the same order, so that printed pages keep their answers. But one whose twins once stood one above the other, such as `-s 21`, has a new crowd, so a page printed from it needs the key that was made with it.
-- The seed and the options together choose the puzzle, so a seed's black-and-white page isn't its color page with the color taken out.
+- The seed and the options, apart from the paper, together choose the puzzle, so a seed's black-and-white page isn't its color page with the color taken out.
 - A difference has to meet the bar for being seen with ordinary sight, with protanopia and with deuteranopia. The last two are judged by the simulation of Machado, Oliveira and Fernandes (2009) at full severity, clamped to the range 0 to 1.
 - Each color plainly fits its name in the key, and the page is bright and cheerful.
 - A page uses at most four parts for each feature, and a page of fewer than forty figures uses at most three.
@@ -42,6 +45,8 @@ Every rule for pages and keys, here and below, holds for a book's pages and solu
 - On a solutions sheet, figures are no smaller than on a page of 120, and all type is 3 mm or more. Nothing is cut off or runs into another figure or any text, even with six impostors of five differences.
 - A book's folder that's a link isn't followed, so the save fails.
 - If a book can't be made, its own folder isn't made, but the `--out` folder may be.
+- A5 is a little narrower for its height than A4, so the reduced sheet fills its width, and is centered with about a third of a millimeter to spare above and below.
+- A sheet's foot doesn't name its paper, so a key on either paper answers a page on the other.
 
 ### Settled by the owner
 - A part is too rare if it shows on fewer than one figure in eight, or on fewer than four figures.
@@ -53,3 +58,4 @@ Every rule for pages and keys, here and below, holds for a book's pages and solu
 - A seed alone doesn't name a puzzle. `--key` trusts the options that it's given, and names them at the key's foot, so with one left out it prints another puzzle's key.
 - The key's numbers may be as small as 1 mm. On a key of 120 they're about 1.2 mm.
 - The notes count on Georgia or Times to fit on the paper.
+- `-n 40-40` without `--book` is a range, and is refused.
