@@ -3,6 +3,7 @@ import markup
 import ./art
 import ./figures { Look, Mode, differences }
 import ./layout { body }
+import ./papers { Paper }
 import ./parts { Feature, Part }
 import ./puzzles { Puzzle }
 import ./shapes { Color, Pen }
@@ -59,7 +60,7 @@ fn spoilers_at(puzzle: Puzzle, place: Int) -> List<Spoiler> {
 
 const note_height = 46
 
-pub fn key_page(puzzle: Puzzle) -> Text {
+pub fn key_page(puzzle: Puzzle, paper: Paper = :a4) -> Text {
   (first, second) = puzzle.twins
   impostors = puzzle.impostors()
 
@@ -73,7 +74,7 @@ pub fn key_page(puzzle: Puzzle) -> Text {
   answer = sheets.subtitle("The twins are {number(first)} and {number(second)}.")
   content = [crowd, notes(puzzle, top: body.top + crowd_height)]
   foot = sheets.recipe_foot(puzzle.recipe)
-  sheets.sheet(puzzle.recipe.mode, "The Answer", "{answer}\n{content}\n{foot}", pen)
+  sheets.sheet(puzzle.recipe.mode, "The Answer", "{answer}\n{content}\n{foot}", pen, paper)
 }
 
 fn marked_crowd(puzzle: Puzzle, edit pen: Pen) -> Html {

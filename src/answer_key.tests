@@ -6,7 +6,7 @@ import ./portraits { portrait }
 import ./puzzles { Recipe }
 import ./reading {
   between, box_of, expect_nothing_hidden, figure_marks, figures_on, is_black_and_white, shapes_of,
-  tags_pair_up,
+  reduced_to_a5, tags_pair_up,
 }
 import ./viewer { marks_on }
 
@@ -209,4 +209,10 @@ test "single pages and keys stay byte for byte as they are" {
   (recipe, hash) = each(printed)
   puzzle = make_puzzle(recipe)
   expect fnv.hash_64(sheets.puzzle_page(puzzle) + key_page(puzzle)) == hash
+}
+
+test "on A5, a page and its key are the A4 ones, reduced" (recipe: Recipe) {
+  puzzle = make_puzzle(recipe)
+  expect sheets.puzzle_page(puzzle, :a5) == reduced_to_a5(sheets.puzzle_page(puzzle, :a4))
+  expect key_page(puzzle, :a5) == reduced_to_a5(key_page(puzzle, :a4))
 }

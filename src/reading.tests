@@ -100,3 +100,9 @@ fn is_legible(style: Style) -> Bool {
   least_mm = if style.classes.has("figure") { 1.0 } else { 2.5 }
   style.fill == "#000000" and style.opacity == 1.0 and size_mm >= least_mm
 }
+
+// Returns an A4 sheet with just its outer size changed to A5's. A viewer reduces the rest to fit.
+pub fn reduced_to_a5(sheet: Str) -> Text {
+  (start, some(rest)) = sheet.cut_text("width='210mm' height='297mm'") else panic("it isn't A4")
+  "{start}width='148mm' height='210mm'{rest}"
+}

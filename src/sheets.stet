@@ -1,25 +1,28 @@
-// An A4 sheet with a crowd on it, and the puzzle page. Four units are a millimeter.
+// A sheet with a crowd on it, and the puzzle page. On A4, four units are a millimeter.
 import fnv
 import markup
 import ./art
 import ./books { Book }
 import ./figures { Mode }
 import ./layout { Area, Layout, body }
+import ./papers { Paper }
 import ./portraits { portrait }
 import ./puzzles { Puzzle, Recipe }
 import ./shapes { Color, Pen, Shape, line, patch }
 
 pub const middle = body.left + body.width / 2
 
-pub fn puzzle_page(puzzle: Puzzle) -> Text { page_with_foot(puzzle, recipe_foot(puzzle.recipe)) }
-
-pub fn book_page(book: Book, puzzle_number: Int) -> Text {
-  foot: Html =
-    "<text x='{middle}' y='1158' font-size='24' font-weight='bold'>Puzzle {puzzle_number}</text>"
-  page_with_foot(book.puzzle(puzzle_number), foot)
+pub fn puzzle_page(puzzle: Puzzle, paper: Paper = :a4) -> Text {
+  page_with_foot(puzzle, recipe_foot(puzzle.recipe), paper)
 }
 
-fn page_with_foot(puzzle: Puzzle, foot: Html) -> Text {
+pub fn book_page(book: Book, puzzle_number: Int, paper: Paper = :a4) -> Text {
+  foot: Html =
+    "<text x='{middle}' y='1158' font-size='24' font-weight='bold'>Puzzle {puzzle_number}</text>"
+  page_with_foot(book.puzzle(puzzle_number), foot, paper)
+}
+
+fn page_with_foot(puzzle: Puzzle, foot: Html, paper: Paper) -> Text {
   places = layout.arrange(puzzle.recipe.size, body)
   var pen = pen_for(puzzle.recipe), content: List<Html> = [snow(places, body, puzzle.recipe.mode)]
   for place, figure in draw_crowd(puzzle, edit pen) {
@@ -27,7 +30,7 @@ fn page_with_foot(puzzle: Puzzle, foot: Html) -> Text {
   }
 
   task = "Only two of these {puzzle.recipe.size} gift bearers are exactly alike. Can you find them?"
-  sheet(puzzle.recipe.mode, "Find the Twins", "{subtitle(task)}\n{content}\n{foot}", pen)
+  sheet(puzzle.recipe.mode, "Find the Twins", "{subtitle(task)}\n{content}\n{foot}", pen, paper)
 }
 
 // A page and its key both begin by drawing the crowd, so the ids that they share mean the same.
@@ -68,11 +71,13 @@ pub fn snow(places: Layout, area: Area, mode: Mode) -> Html {
   "{skies}"
 }
 
-// `pen` has to be the one that drew `content`.
-pub fn sheet(mode: Mode, title: Str, content: Html, take pen: Pen) -> Text {
+// `pen` has to be the one that drew `content`. The paper only sets the sheet's outer size, and a
+// viewer scales the viewBox evenly to fit that.
+pub fn sheet(mode: Mode, title: Str, content: Html, take pen: Pen, paper: Paper) -> Text {
+  (w, h) = (paper.width_mm, paper.height_mm)
   flags = pen.draw(shapes.for_mode(bunting(), mode))
   document: Html = """
-    <svg xmlns='http://www.w3.org/2000/svg' width='210mm' height='297mm' viewBox='0 0 840 1188'
+    <svg xmlns='http://www.w3.org/2000/svg' width='{w}mm' height='{h}mm' viewBox='0 0 840 1188'
       font-family='Georgia, Times New Roman, serif' text-anchor='middle'>
     <title>{title}</title>
     <rect width='840' height='1188' fill='#ffffff'/>

@@ -6,6 +6,7 @@ import ./answer_key { circle_thickness, notes_title }
 import ./art { whole_figure }
 import ./books { Book }
 import ./layout { Layout, body }
+import ./papers { Paper }
 import ./portraits { portrait }
 import ./puzzles { Puzzle }
 import ./shapes { Pen }
@@ -25,14 +26,14 @@ const gap_below = 8
 // With few notes, the room that's left over sets the answers further apart.
 const max_lineup_height = 184
 
-// Type is at least 3 mm, and the longest note has no room for more.
+// Type is at least 3 mm on A4, and the longest note has no room for more.
 const font_size = 12
 
 // How far a twin's circle reaches above its figure, and how high it is, in the figure's units.
 const circle_reach = whole_figure.y_radius + circle_thickness / 2 - whole_figure.y
 const circle_height = 2 * whole_figure.y_radius + circle_thickness
 
-pub fn solutions_sheet(book: Book, sheet: Int) -> Text {
+pub fn solutions_sheet(book: Book, sheet: Int, paper: Paper = :a4) -> Text {
   answered = book.plan.answered_on(sheet)
 
   // These figures aren't drawn in a page's order, so their ids can't be those of any page.
@@ -43,7 +44,7 @@ pub fn solutions_sheet(book: Book, sheet: Int) -> Text {
     answers.push(answer(book.puzzle(puzzle_number), puzzle_number, top, edit pen))
   }
 
-  sheets.sheet(book.plan.mode, "Solutions", "{answers}", pen)
+  sheets.sheet(book.plan.mode, "Solutions", "{answers}", pen, paper)
 }
 
 fn answer(puzzle: Puzzle, puzzle_number: Int, top: Int, edit pen: Pen) -> Html {

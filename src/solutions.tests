@@ -5,7 +5,9 @@ import ./canvas { can_tell_apart }
 import ./figures { Mode }
 import ./parts { Feature }
 import ./puzzles { Recipe }
-import ./reading { box_of, figure_marks, figures_on, is_black_and_white, tags_pair_up }
+import ./reading {
+  box_of, figure_marks, figures_on, is_black_and_white, reduced_to_a5, tags_pair_up,
+}
 import ./viewer { Bounds, Mark, Style, a4, marks_on, units_per_mm }
 import ./casting
 
@@ -208,4 +210,16 @@ test "books on A4 stay byte for byte as they are" {
   pages = List.filled_by(plan.size, at => sheets.book_page(book, at + 1))
   answers = List.filled_by(plan.solution_sheets(), at => solutions_sheet(book, at + 1))
   expect fnv.hash_64((pages + answers).join("")) == hash
+}
+
+test "on A5, a book's pages and solutions are the A4 ones, reduced" (last: Recipe) {
+  set_time_limit(120s)
+  book = book_up_to(last)
+  for page in 1..=4 {
+    expect sheets.book_page(book, page, :a5) == reduced_to_a5(sheets.book_page(book, page, :a4))
+  }
+
+  for sheet in 1..=2 {
+    expect solutions_sheet(book, sheet, :a5) == reduced_to_a5(solutions_sheet(book, sheet, :a4))
+  }
 }
