@@ -213,6 +213,8 @@ test "single pages and keys stay byte for byte as they are" {
 
 test "on A5, a page and its key are the A4 ones, reduced" (recipe: Recipe) {
   puzzle = make_puzzle(recipe)
-  expect sheets.puzzle_page(puzzle, :a5) == reduced_to_a5(sheets.puzzle_page(puzzle, :a4))
   expect key_page(puzzle, :a5) == reduced_to_a5(key_page(puzzle, :a4))
+  if recipe.size <= Paper.a5.max_figures {
+    expect sheets.puzzle_page(puzzle, :a5) == reduced_to_a5(sheets.puzzle_page(puzzle, :a4))
+  }
 }

@@ -1,8 +1,11 @@
 import ./canvas { can_tell_apart, changed_pixels, noticeable_pixels, paint }
+import ./casting { make_puzzle }
 import ./figures { Figure, distance }
-import ./reading { smallest_scale }
+import ./papers { Paper }
+import ./puzzles { Recipe }
+import ./reading { smallest_unit_mm }
+import ./sheets
 import ./sight { Sight }
-import ./viewer { units_per_mm }
 
 test "a black-and-white figure is only black and white" (worn: List<Part>) {
   for shape in portrait(Figure.wearing(worn).look(:black_and_white), :black_and_white) {
@@ -28,10 +31,8 @@ test "without green cones, a red hat isn't a green one, and a pink scarf isn't a
   expect Sight.deuteranopia.contrast(dyes[0].hex, dyes[1].hex) >= 0.1
 }
 
-// A difference is judged at its size on the most crowded page.
-const pixel_mm = smallest_scale / units_per_mm
-
-fn noticeable_square_mm(a: [Color?], b: [Color?]) -> F64 {
+// A difference is judged at the smallest size that any page prints it, unless another is given.
+fn noticeable_square_mm(a: [Color?], b: [Color?], pixel_mm: F64 = smallest_unit_mm) -> F64 {
   F64(noticeable_pixels(a, b)) * pixel_mm * pixel_mm
 }
 
@@ -100,6 +101,19 @@ test "in every mix of parts that overlap, a difference shows" {
       }
     }
   }
+}
+
+test "each crowd that's too large for A5 has a wink that couldn't be seen there" {
+  set_time_limit(120s)
+  mode = each(Mode.all)
+  puzzle = make_puzzle(Recipe { seed: 3, size: each(Paper.a5.max_figures + 1..=120), mode })
+  winker = puzzle.crowd.first_where(look => look.shows(:wink)) else panic("nobody winks")
+  expect puzzle.crowd.any(look => look.shows(:open_eyes))
+
+  awake = Figure.wearing(winker.parts() + [Part.open_eyes]).look(mode)
+  pixel_mm = reading.figure_unit_mm(sheets.puzzle_page(puzzle, :a4)) * 148.0 / 210.0
+  (winking, open) = (paint(portrait(winker, mode)), paint(portrait(awake, mode)))
+  expect distance(winker, awake) == 1 and noticeable_square_mm(winking, open, pixel_mm) < 1.0
 }
 
 test "a cover would hide its detail completely, even if that were drawn" {

@@ -6,6 +6,9 @@ import ./viewer { Bounds, Mark, Style, a4, units_per_mm }
 // No page draws its figures smaller than this, as sheets.tests checks.
 pub const smallest_scale = 0.48
 
+// Nor does any page, on either paper, print one unit of a figure smaller than this.
+pub const smallest_unit_mm = 0.116
+
 // A figure as it's written on a sheet.
 pub data Printed { transform: Text, drawing: Text, caption: Text }
 
@@ -105,4 +108,16 @@ fn is_legible(style: Style) -> Bool {
 pub fn reduced_to_a5(sheet: Str) -> Text {
   (start, some(rest)) = sheet.cut_text("width='210mm' height='297mm'") else panic("it isn't A4")
   "{start}width='148mm' height='210mm'{rest}"
+}
+
+// Returns how long one unit of a page's figures is in print, measured from its SVG alone.
+pub fn figure_unit_mm(page: Str) -> F64 {
+  across = number_in(page, " width='", "mm'") / a4.right
+  down = number_in(page, " height='", "mm'") / a4.bottom
+  expect between(page, " viewBox='", "'") == "0 0 {a4.right} {a4.bottom}"
+  min(across, down) * number_in(figures_on(page)[0].transform, "scale(", ")")
+}
+
+fn number_in(text: Str, start: Str, end: Str) -> F64 {
+  between(text, start, end).to_float() else panic("not a number")
 }

@@ -23,6 +23,8 @@ pub fn book_page(book: Book, puzzle_number: Int, paper: Paper = :a4) -> Text {
 }
 
 fn page_with_foot(puzzle: Puzzle, foot: Html, paper: Paper) -> Text {
+  require puzzle.recipe.size <= paper.max_figures
+
   places = layout.arrange(puzzle.recipe.size, body)
   var pen = pen_for(puzzle.recipe), content: List<Html> = [snow(places, body, puzzle.recipe.mode)]
   for place, figure in draw_crowd(puzzle, edit pen) {

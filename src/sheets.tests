@@ -63,6 +63,13 @@ test "on a page of any size, each figure is uncovered, large enough and above it
   }
 }
 
+test "on either paper, every crowd that it takes is as large as the pixel tests allow for" {
+  set_time_limit(120s)
+  paper = each(Paper.all)
+  page = puzzle_page(make_puzzle(Recipe { seed: 3, size: each(12..=paper.max_figures) }), paper)
+  expect reading.figure_unit_mm(page) >= reading.smallest_unit_mm
+}
+
 // Where a page shows its figures, measured from its SVG alone.
 type Standing { lefts: List<Int>, rows: List<Int>, column_spacing: Int }
 
