@@ -5,6 +5,7 @@ import ./answer_key { key_page }
 import ./books { Book, BookSize, Plan, make_book }
 import ./casting
 import ./figures { Mode }
+import ./papers { Paper }
 import ./puzzles { Puzzle, Recipe }
 import ./sheets { book_page, puzzle_page }
 import ./solutions { solutions_sheet }
@@ -19,6 +20,9 @@ type DifferenceSpan = Span where it.is_within(1, 5), "must be 1 to 5"
 // Then -n and -d may each be a range, from the first puzzle to the last, and the seed is at most
 // 999999999. It lists each puzzle's options and twins, or with --out it saves the pages and their
 // solutions, in a folder of the book's own.
+//
+// With --paper a5, each sheet is the A4 one, reduced to 148 by 210 mm, and saved names get -a5.
+// An A5 page has at most 66 figures, so that every difference can be seen.
 //
 data Options {
   // the puzzle's or the book's number, which is random if it's left out
@@ -35,6 +39,8 @@ data Options {
   key: Bool,
   // make a book of this many puzzles
   book: BookSize?,
+  // the size of the sheets: a4 or a5
+  paper: Paper = :a4,
 }
   where not key or book is none, "a book has solutions in place of keys, so leave out --key",
     not key or seed is not none, "--key needs the --seed that's at the foot of the page",
@@ -45,7 +51,10 @@ data Options {
     differences.ends().0 >= differences.ends().1,
     "a book can't get easier, so --differences can't rise",
     book is none or seed is none or (seed is some(number) and number <= books.max_seed),
-    "a book's --seed must be at most 999999999"
+    "a book's --seed must be at most 999999999",
+    // A key or a book's contents can be printed for any crowd, since neither is a page to solve.
+    key or (book is not none and out is none) or figures.ends().1 <= paper.max_figures,
+    "on a5, --figures must be at most 66, or some differences would be too small to see"
 
 Options is cli.Cli {
   seed as "-s --seed",
@@ -54,7 +63,8 @@ Options is cli.Cli {
   black_and_white as "-b --black-and-white",
   out as "-o --out FOLDER",
   key as "-k --key",
-  book as "--book P"
+  book as "--book P",
+  paper as "--paper SIZE"
 }
 
 // A number that the program picks is kept short, so that it's easy to copy from a printed page.
@@ -65,7 +75,11 @@ fn random_seed() -> u64 { u64(Random.below(random_seeds)) }
 // Picks a seed that has no page or key for these options in the folder yet.
 fn unused_seed(options: Options, folder: io.Folder) -> u64 {
   var recipe = options.recipe(random_seed())
-  while folder.exists(page_name(recipe)) or folder.exists(key_name(recipe)) { recipe.seed += 1 }
+  paper = options.paper
+  while folder.exists(page_name(recipe, paper)) or folder.exists(key_name(recipe, paper)) {
+    recipe.seed += 1
+  }
+
   recipe.seed
 }
 
@@ -87,19 +101,20 @@ fn Options.plan(self, size: BookSize, seed: u64) -> Plan {
   }
 }
 
-// Gives the seed and each option that isn't the default, so that no two puzzles share a name.
-fn file_stem(recipe: Recipe) -> Text {
+// Gives the seed and each option that isn't the default, so that no two pages share a name.
+fn file_stem(recipe: Recipe, paper: Paper) -> Text {
   usual = Recipe { seed: recipe.seed }
   var stem = "twins-{recipe.seed}"
   if recipe.size != usual.size { stem.add("-n{recipe.size}") }
   if recipe.differences != usual.differences { stem.add("-d{recipe.differences}") }
   if recipe.mode is :black_and_white { stem.add("-b") }
+  if paper is not :a4 { stem.add("-{paper}") }
   stem
 }
 
-fn page_name(recipe: Recipe) -> Text { "{file_stem(recipe)}.svg" }
+fn page_name(recipe: Recipe, paper: Paper) -> Text { "{file_stem(recipe, paper)}.svg" }
 
-fn key_name(recipe: Recipe) -> Text { "{file_stem(recipe)}-key.svg" }
+fn key_name(recipe: Recipe, paper: Paper) -> Text { "{file_stem(recipe, paper)}-key.svg" }
 
 fn save(options: Options, path: Path) {
   folder = io.Folder.open_or_create(path)
@@ -108,13 +123,15 @@ fn save(options: Options, path: Path) {
   _lock = folder.lock()
 
   recipe = options.recipe(options.seed else unused_seed(options, folder))
-  save_pair(casting.make_puzzle(recipe), folder)
-  io.write_stdout("{path}/{page_name(recipe)}\n{path}/{key_name(recipe)}\n")
+  paper = options.paper
+  save_pair(casting.make_puzzle(recipe), paper, folder)
+  io.write_stdout("{path}/{page_name(recipe, paper)}\n{path}/{key_name(recipe, paper)}\n")
 }
 
-fn save_pair(puzzle: Puzzle, folder: io.Folder) {
-  page = Sheet { name: page_name(puzzle.recipe), svg: puzzle_page(puzzle) }
-  save_with_key([page], Sheet { name: key_name(puzzle.recipe), svg: key_page(puzzle) }, folder)
+fn save_pair(puzzle: Puzzle, paper: Paper, folder: io.Folder) {
+  page = Sheet { name: page_name(puzzle.recipe, paper), svg: puzzle_page(puzzle, paper) }
+  key = Sheet { name: key_name(puzzle.recipe, paper), svg: key_page(puzzle, paper) }
+  save_with_key([page], key, folder)
 }
 
 data Sheet { name: Text, svg: Text }
@@ -138,12 +155,13 @@ fn save_with_key(pages: [Sheet], key: Sheet, folder: io.Folder) {
 }
 
 // As a page's name does, this gives all that chooses the book, so that no two share a folder.
-fn book_name(plan: Plan) -> Text {
+fn book_name(plan: Plan, paper: Paper) -> Text {
   usual = Plan { seed: plan.seed, size: plan.size }
   var name = "twins-{plan.seed}-book{plan.size}"
   if plan.figures != usual.figures { name.add("-n{Span.between(plan.figures)}") }
   if plan.differences != usual.differences { name.add("-d{Span.between(plan.differences)}") }
   if plan.mode is :black_and_white { name.add("-b") }
+  if paper is not :a4 { name.add("-{paper}") }
   name
 }
 
@@ -154,7 +172,7 @@ fn solutions_name(sheet: Int) -> Text { "solutions-{sheet.zero_pad(2)}.svg" }
 // Picks a seed whose book isn't in the folder yet.
 fn unused_book_seed(options: Options, size: BookSize, folder: io.Folder) -> u64 {
   var seed = random_seed()
-  while folder.exists(book_name(options.plan(size, seed))) { seed += 1 }
+  while folder.exists(book_name(options.plan(size, seed), options.paper)) { seed += 1 }
   seed
 }
 
@@ -166,9 +184,9 @@ fn save_book(options: Options, size: BookSize, path: Path) {
 
   plan = options.plan(size, options.seed else unused_book_seed(options, size, shelf))
   book = make_book(plan)
-  name = book_name(plan)
+  name = book_name(plan, options.paper)
   shelf.make_folders(name)
-  save_sheets(book, shelf.subfolder(name))
+  save_sheets(book, options.paper, shelf.subfolder(name))
 
   files = List.filled_by(plan.size, at => book_page_name(at + 1))
     + List.filled_by(plan.solution_sheets(), at => solutions_name(at + 1))
@@ -176,12 +194,12 @@ fn save_book(options: Options, size: BookSize, path: Path) {
 }
 
 // Each sheet of solutions is saved as the key of the pages that it answers.
-fn save_sheets(book: Book, folder: io.Folder) {
+fn save_sheets(book: Book, paper: Paper, folder: io.Folder) {
   for sheet in 1..=book.plan.solution_sheets() {
     pages = book.plan.answered_on(sheet)
-      .map(number => Sheet { name: book_page_name(number), svg: book_page(book, number) })
+      .map(number => Sheet { name: book_page_name(number), svg: book_page(book, number, paper) })
 
-    key = Sheet { name: solutions_name(sheet), svg: solutions_sheet(book, sheet) }
+    key = Sheet { name: solutions_name(sheet), svg: solutions_sheet(book, sheet, paper) }
     save_with_key(pages, key, folder)
   }
 }
@@ -212,7 +230,8 @@ fn run(options: Options) {
     save(options, folder.path())
   } else {
     puzzle = casting.make_puzzle(options.recipe(options.seed else random_seed()))
-    io.write_stdout(if options.key { key_page(puzzle) } else { puzzle_page(puzzle) })
+    paper = options.paper
+    io.write_stdout(if options.key { key_page(puzzle, paper) } else { puzzle_page(puzzle, paper) })
   }
 }
 

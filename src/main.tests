@@ -4,7 +4,7 @@ import system { FakeDisk }
 import tasks
 import server/scenarios { CommandResult, main_host, read_file, run_command, write_file }
 import ./figures { Mode }
-import ./reading { between }
+import ./reading { between, reduced_to_a5 }
 
 fn with_tool(scene: fn()) {
   scenarios.run(main, autostart: false, files: [("taken", "a")], scene)
@@ -109,13 +109,16 @@ test "no two puzzles share a file's name, even where their numbers could run tog
       for differences in 1..=5 {
         for mode in Mode.all {
           recipe = Recipe { seed: u64(seed), size, differences, mode }
-          names.extend([page_name(recipe), key_name(recipe)])
+          names.extend(Paper.all.flat_map(paper => [
+            page_name(recipe, paper),
+            key_name(recipe, paper),
+          ]))
         }
       }
     }
   }
 
-  expect names.size == 5 * 109 * 5 * 2 * 2
+  expect names.size == 5 * 109 * 5 * 2 * 2 * 2
 }
 
 fn options_for(recipe: Recipe) -> Text {
@@ -237,9 +240,11 @@ test "a save that's refused, for either file or for want of room, changes nothin
   }
 
   before = copy Fs.files
-  expect save_pair(casting.make_puzzle(recipe), io.Folder.open_to_edit("book")) fails io.Error {
-    ..,
-  }
+  expect save_pair(
+    casting.make_puzzle(recipe),
+    :a4,
+    io.Folder.open_to_edit("book"),
+  ) fails io.Error { .. }
 
   expect Fs.files == before
 }
@@ -298,6 +303,13 @@ test "each line of a random book's contents makes its puzzle alone" with scenari
   })
 }
 
+fn expect_refusal(arguments: Str, reason: Str) {
+  before = saved_files()
+  refusal = run_command(arguments)
+  expect refusal.exit_code == 2 and refusal.stdout == "" and refusal.stderr.contains(reason)
+  expect saved_files() == before
+}
+
 test "a wrong book or range is refused, with the reason" with scenarios {
   (arguments, reason) = each(
     ("--book 4 -s 7 -d 1-3", "can't get easier, so --differences"),
@@ -325,12 +337,7 @@ test "a wrong book or range is refused, with the reason" with scenarios {
     ("--book 2 -n 12-99999999999999999999", "joined by a dash"),
   )
   out = each("", " -o out")
-  with_tool(() => {
-    before = saved_files()
-    refusal = run_command(arguments + out)
-    expect refusal.exit_code == 2 and refusal.stdout == "" and refusal.stderr.contains(reason)
-    expect saved_files() == before
-  })
+  with_tool(() => expect_refusal(arguments + out, reason))
 }
 
 test "the help shows how to ask for a book" with scenarios {
@@ -340,20 +347,20 @@ test "the help shows how to ask for a book" with scenarios {
 }
 
 // Returns each of a book's files, in the order that they're listed.
-fn files_for(plan: Plan, folder: Str) -> List<(Text, Text)> {
+fn files_for(plan: Plan, folder: Str, paper: Paper = :a4) -> List<(Text, Text)> {
   book = make_book(plan)
   pages = List.filled_by(plan.size, at => {
-    ("{folder}/puzzle-{(at + 1).zero_pad(2)}.svg", book_page(book, at + 1))
+    ("{folder}/puzzle-{(at + 1).zero_pad(2)}.svg", book_page(book, at + 1, paper))
   })
 
   pages + List.filled_by((plan.size + 2) / 3, at => {
-    ("{folder}/solutions-{(at + 1).zero_pad(2)}.svg", solutions_sheet(book, at + 1))
+    ("{folder}/solutions-{(at + 1).zero_pad(2)}.svg", solutions_sheet(book, at + 1, paper))
   })
 }
 
 // Expects a run to save just this book, and to leave every other file alone.
-fn expect_book(arguments: Str, plan: Plan, folder: Str) {
-  files = files_for(plan, folder)
+fn expect_book(arguments: Str, plan: Plan, folder: Str, paper: Paper = :a4) {
+  files = files_for(plan, folder, paper)
   var expected = saved_files()
   for (name, svg) in files { expected[name] = copy svg.bytes }
   expect_lines(arguments, files.map(file => file.0[..]))
@@ -407,14 +414,15 @@ test "no two books share a folder, even where their numbers could run together" 
       for figures in crowds {
         for differences in [(1, 1), (2, 1), (2, 2), (5, 1), (5, 2)] {
           for mode in Mode.all {
-            names.add(book_name(Plan { seed, size, figures, differences, mode }))
+            plan = Plan { seed, size, figures, differences, mode }
+            names.extend(Paper.all.map(paper => book_name(plan, paper)))
           }
         }
       }
     }
   }
 
-  expect names.size == 4 * 4 * 6 * 5 * 2
+  expect names.size == 4 * 4 * 6 * 5 * 2 * 2
 }
 
 test "books with no seed only get new folders, even at once" with scenarios {
@@ -494,7 +502,7 @@ test "a book's file that's read-only, or is a link, isn't replaced"
 
   before = copy Fs.files
   folder = io.Folder.open_to_edit("out/twins-7-book4-n12")
-  expect save_sheets(make_book(small_book), folder) fails io.Error { .. }
+  expect save_sheets(make_book(small_book), :a4, folder) fails io.Error { .. }
   expect Fs.files == before
 }
 
@@ -512,4 +520,127 @@ test "two runs that save books at once don't mix their pages and solutions" with
   set_time_limit(120s)
   second = each("--book 2 -s 7 -n 12 -o out", "--book 2 -s 7 -n 12 -b -o out")
   with_tool(() => scenarios.check_concurrent("--book 2 -s 7 -n 12 -o out", second))
+}
+
+test "--paper chooses a page's or a key's paper, in lower or upper case" with scenarios {
+  sheet = each("-s 5", "-s 5 --key", "-s 5 -n 66 -d 2 -b")
+  with_tool(() => {
+    usual = run_command(sheet).stdout
+    for (paper, svg) in [("a4", usual), ("a5", reduced_to_a5(usual))] {
+      expect run_command("{sheet} --paper {paper}") == CommandResult { stdout: svg }
+      expect run_command("{sheet} --paper {paper.upper_ascii()}") == CommandResult { stdout: svg }
+    }
+  })
+}
+
+test "a name gets -a5 after the other options, and neither paper replaces the other"
+    with scenarios {
+  with_tool(() => {
+    expect_save("-s 5 --paper a5", "twins-5-a5")
+    expect_save("-s 5 --paper a4", "twins-5")
+    expect_save("-s 5 -n 15 -d 3 -b", "twins-5-n15-d3-b")
+    expect_save("--paper A5 -s 5 -n 15 -d 3 -b", "twins-5-n15-d3-b-a5")
+  })
+}
+
+test "a book's folder gets -a5, and neither paper replaces the other" with scenarios {
+  with_tool(() => {
+    expect_book(
+      "--book 4 -s 7 -n 12-40 -d 3-1 --paper a5 -o out",
+      Plan { seed: 7, size: 4, figures: (12, 40), differences: (3, 1) },
+      "out/twins-7-book4-n12-40-d3-1-a5",
+      :a5,
+    )
+
+    plan = Plan { seed: 7, size: 2, mode: :black_and_white }
+    expect_book("--book 2 -s 7 -b -o out", plan, "out/twins-7-book2-b")
+    expect_book("--book 2 -s 7 -b --paper a5 -o out", plan, "out/twins-7-book2-b-a5", :a5)
+    expect_book("--book 2 -s 7 -b --paper a4 -o out", plan, "out/twins-7-book2-b")
+  })
+}
+
+test "a book's contents are the same on either paper" with scenarios {
+  book = each("--book 5 -s 7 -n 12-40 -d 3-1", "--book 2 -s 7 -n 12-120 -b")
+  with_tool(() => {
+    expect run_command("{book} --paper a5") == CommandResult { stdout: run_command(book).stdout }
+  })
+}
+
+test "with no seed, a save picks one whose names for that paper are free" with scenarios {
+  scenarios.run(unlucky_main, autostart: false, () => {
+    taken = [
+      "twins-0-n12-a5.svg",
+      "twins-1-n12-a5-key.svg",
+      "twins-2-n12.svg",
+      "twins-0-book2-n12-a5/cover.svg",
+      "twins-1-book2-n12/cover.svg",
+    ]
+
+    for name in taken { write_file("out/{name}", "earlier") }
+    for (arguments, first_name) in [
+      ("-n 12 --paper a5", "twins-2-n12-a5.svg"),
+      ("-n 12", "twins-0-n12.svg"),
+      ("--book 2 -n 12 --paper a5", "twins-1-book2-n12-a5/puzzle-01.svg"),
+      ("--book 2 -n 12", "twins-0-book2-n12/puzzle-01.svg"),
+    ] {
+      expect run_command("{arguments} -o out").stdout.starts_with("out/{first_name}\n")
+    }
+
+    expect taken.all(name => read_file("out/{name}") == "earlier")
+  })
+}
+
+test "runs that save on both papers at once each keep their own files" with scenarios {
+  options = each("-s 7 -n 12", "--book 2 -s 7 -n 12")
+  with_tool(() => {
+    runs = tasks.map(["a4", "a5"], paper => run_command("{options} --paper {paper} -o out"))
+    (large, small) = (runs[0].stdout.lines(), runs[1].stdout.lines())
+    expect large.size >= 2 and small.size == large.size
+    for at, name in large {
+      expect read_file(small[at]) == reduced_to_a5(read_file(name) else panic("it wasn't saved"))
+    }
+  })
+}
+
+test "any other paper is refused, with the names of the two" with scenarios {
+  paper = each("--paper letter", "--paper a3", "--paper a55", "--paper 5", "--paper=")
+  job = each("", " --key", " -o book", " --book 2", " --book 2 -o book")
+  with_tool(() => expect_refusal("-s 5 {paper}{job}", "a4 or a5"))
+}
+
+test "on A5 too, a range needs --book" with scenarios {
+  with_tool(() => expect_refusal("-s 5 -n 40-40 --paper a5", "--figures needs --book"))
+}
+
+test "an A5 page of more than 66 figures is refused, alone or in a book" with scenarios {
+  pages = each(
+    "-n 67",
+    "-n 120 -d 5 -b",
+    "-n 67 -o out",
+    "--book 2 -n 67 -o out",
+    "--book 5 -n 12-67 -o out",
+  )
+  with_tool(() => expect_refusal("-s 5 {pages} --paper a5", "at most {Paper.a5.max_figures},"))
+}
+
+test "A5 takes a book of up to 66 figures, and the key of any crowd" with scenarios {
+  with_tool(() => {
+    plan = Plan { seed: 7, size: 2, figures: (12, 66) }
+    expect_book(
+      "--book 2 -s 7 -n 12-66 --paper a5 -o out",
+      plan,
+      "out/twins-7-book2-n12-66-a5",
+      :a5,
+    )
+    expect run_command("-s 7 -n 120 --key --paper a5")
+      == CommandResult { stdout: reduced_to_a5(key_for(Recipe { seed: 7, size: 120 })) }
+  })
+}
+
+test "the help explains the papers" with scenarios {
+  with_tool(() => {
+    help = run_command("--help").stdout
+    expect help.contains("--paper SIZE") and help.contains("a4 or a5")
+    expect help.contains("at most {Paper.a5.max_figures} figures")
+  })
 }
