@@ -30,6 +30,7 @@ pub fn Plan.recipe(self, number: Int) -> Recipe {
   claim result.seed == 100 * @seed + number and result.mode == @mode
   claim is_nearest(result.size, @figures, number - 1, @size - 1)
   claim is_nearest(result.differences, @differences, number - 1, @size - 1)
+  claim result.size <= @figures.1  // So a paper that takes the last crowd takes them all.
   claim never panics
 
   Recipe {
