@@ -1,6 +1,6 @@
 # Find the Twins
 
-Makes a page for an activity book: a crowd of cartoon gift bearers, only two of whom are exactly alike. Its key circles the twins, and rings and names what spoils the closest impostors, as in "Number 35 has skates, but the twins have boots." Both are A4 sheets in SVG.
+Makes a page for an activity book: a crowd of cartoon gift bearers, only two of whom are exactly alike. Its key circles the twins, and rings and names what spoils the closest impostors, as in "Number 35 has skates, but the twins have boots." Both are A4 or A5 sheets in SVG.
 
     stet build -o tmp/twins
 
@@ -9,6 +9,7 @@ Makes a page for an activity book: a crowd of cartoon gift bearers, only two of 
     tmp/twins --seed 7 --key > key.svg              # prints its key
     tmp/twins -n 15 -d 3 --black-and-white -o book  # an easy one, to color in
     tmp/twins --book 12 -n 12-60 -d 3-1 -o books    # a whole book, from easy to hard
+    tmp/twins --book 12 --paper a5 -o books         # a book for a folded booklet
 
 | Option | Meaning |
 |-|-|
@@ -19,8 +20,9 @@ Makes a page for an activity book: a crowd of cartoon gift bearers, only two of 
 | `-o`, `--out FOLDER` | Saves the page and its key there. With `--seed` it replaces any files with their two names, and otherwise it picks a seed whose names are free |
 | `-k`, `--key` | Prints the key in place of the page. Give it the page's seed and options, which are at the page's foot |
 | `--book P` | Makes a book of 2 to 99 puzzles, as described below |
+| `--paper SIZE` | `a4` (the default) or `a5`, in lower or upper case. An A5 page has at most 66 figures |
 
-A file's name says which puzzle it is. After the seed comes `-nN` if the figures aren't 40, `-dN` if the differences aren't 1, `-b` for black and white, and `-key` for the key. So `-s 5` saves `twins-5.svg` and `twins-5-key.svg`, and `-s 5 -n 15 -d 3 -b` saves `twins-5-n15-d3-b.svg` and `twins-5-n15-d3-b-key.svg`.
+A file's name says which puzzle it is. After the seed comes `-nN` if the figures aren't 40, `-dN` if the differences aren't 1, `-b` for black and white, `-a5` for A5, and `-key` for the key. So `-s 5` saves `twins-5.svg` and `twins-5-key.svg`, and `-s 5 -n 15 -d 3 -b` saves `twins-5-n15-d3-b.svg` and `twins-5-n15-d3-b-key.svg`.
 
 The colors suit readers with red-green color blindness (protanopia or deuteranopia). Other kinds of color blindness are out of scope, though no difference on a black-and-white page depends on color.
 
@@ -44,6 +46,13 @@ Saving the same book again replaces its own files and no others. With no seed, i
 
 A range that gets easier, a range without `--book`, and `--key` with `--book` are refused.
 
+## A5
+`--paper a5` makes a page, a key or a book on sheets of 148 by 210 mm, which is A4 folded in half. Each is the A4 sheet reduced evenly to fit, type and all, so it has the same crowd, numbers and words. A book's contents are the same on either paper.
+
+Names get `-a5` after the other options, as in `twins-5-n15-d3-b-a5.svg`, `twins-5-n15-d3-b-a5-key.svg` and the folder `twins-7-book4-n12-40-d3-1-a5`, whose files keep their names. So a save on one paper never replaces one on the other.
+
+**An A5 page has at most 66 figures.** With more, a wink would change less than a square millimeter, which is too little to see. Printing or saving such a page, or saving a book that has one, is refused with exit 2. `--key` and a book's contents work for any crowd.
+
 ## How it works
 A figure has one part for each of 22 features, six of which are colors. Earflaps cover the earrings, dark glasses the eyes, a high scarf the mouth, and a tall parcel the coat's fastening.
 
@@ -52,7 +61,7 @@ A figure has one part for each of 22 features, six of which are colors. Earflaps
 | parts, figures | The catalog, what shows on a figure, and what counts as a difference |
 | casting, puzzles | A search that proposes crowds, and the check that accepts only fair ones |
 | art, portraits, shapes | The drawing of each part, the order they're stacked in, and their SVG |
-| layout, sheets, answer_key | Where the figures stand, the page and the key |
+| layout, papers, sheets, answer_key | Where the figures stand, the sizes of paper, the page and the key |
 | books, solutions, spans | Which puzzles a book has, its sheets of answers, and ranges on the command line |
 
 ## What's proved, and what's tested
@@ -78,7 +87,7 @@ The proofs stop at those lists of parts, shapes and puzzles. How the parts look,
 **Only tested:**
 - The search finds a fair puzzle, and over many pages the twins' parts are about as common as anyone's.
 - Recipes keep the crowds that they had, apart from those whose twins stood one above the other. A sample of 134 is pinned.
-- Each difference can be seen, with ordinary sight and with simulated protanopia and deuteranopia. Tests paint the figures, and expect a square millimeter to change by 0.1 in Oklab for all three, at its size on a page of 120. They try every pair of parts, and every mix within seven groups of features that overlap, but not every whole figure.
+- Each difference can be seen, with ordinary sight and with simulated protanopia and deuteranopia. Tests paint the figures, and expect a square millimeter to change by 0.1 in Oklab for all three, at the smallest size that's printed, which is on an A5 page of 66. They try every pair of parts, and every mix within seven groups of features that overlap, but not every whole figure.
 - Each cover hides all of its detail.
 - The key's words fit the pictures. src/art.tests gives each name a rough shape or a range of colors, which tells that part from the others for its feature. Whether a star is a good star still takes a person to judge.
 - The SVG paints just those figures, with their patterns clipped, and has no color in black-and-white mode. At every crowd size, no figure is covered or off the paper.
@@ -87,9 +96,11 @@ The proofs stop at those lists of parts, shapes and puzzles. How the parts look,
 - Neither a failure while saving nor a second run at the same time leaves a page without its own key.
 - No two puzzles share a file's name, and a save leaves every other file alone.
 - A run with no `--seed` replaces nothing. A single puzzle's save that has no room, or can't replace one of its two files, changes nothing. But a crash or a disk error just as the files are put in place can leave a key with no page, which the same command makes again.
-- Single pages and keys are byte for byte what they were before there were books. Three pairs are pinned.
+- On A4, pages, keys and books are byte for byte what they were before there was A5. Three pairs and two books are pinned.
+- An A5 page, key or solutions sheet is the A4 one but for its outer size. The two papers share no name, and a save on one leaves the other's files alone.
+- An A5 page of more than 66 figures is refused before anything is printed or saved. At each of those sizes, a sample page has a wink that would be too small on A5.
 - A book's page is the single page but for its foot. Its answer is under its own number, names the twins that the page shows, and has the same figures, rings and notes as its key.
-- On a solutions sheet, figures are no smaller than on a page of 120, type is 3 mm or more, and nothing collides or is cut off, even with six impostors of five differences. The letters' width is estimated here too.
+- On an A4 solutions sheet, figures are no smaller than on a page of 120, type is 3 mm or more, and nothing collides or is cut off, even with six impostors of five differences. The letters' width is estimated here too.
 - No two books share a folder, and saving one leaves every other file alone. A kill, a power loss, a failing disk or a second run leaves no page without its answer, and the same command completes the book. A book is saved three pages and their solutions at a time, so a save that fails may have saved some of it.
 
 The tests paint with src/canvas.tests, judge colors with src/sight.tests and read SVG with src/viewer.tests, so none of them tries a real browser, printer or reader. A new part needs its name described in src/art.tests.
