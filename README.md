@@ -65,29 +65,33 @@ A figure has one part for each of 22 features, six of which are colors. Earflaps
 | books, solutions, spans | Which puzzles a book has, its sheets of answers, and ranges on the command line |
 
 ## What's proved, and what's tested
-**Proved,** given the catalog's word on which features are colors and what covers what:
-- A feature counts as a difference just when the two parts differ, neither is covered, and it isn't a color on a black-and-white page.
+A *recipe* is a puzzle's seed and options, apart from the paper. An *impostor* is a near match of the twins.
+
+**Proved:**
+- A feature counts as a difference just when the two figures have different parts for it, neither part is covered, and it isn't a color on a black-and-white page.
 - Two figures have no difference just when they show the same parts.
-- The list of parts that a figure is drawn from holds just those that show.
-- In black and white, figures that differ only in color show the same parts, and a figure's shapes are filled only with ink or white.
-- The list of impostors holds just the twins' near matches, and the list of an impostor's mistakes holds just its differences from them. Each mistake gives the part that the impostor shows, and the part that both twins show in its place.
-- Each puzzle of a book has the seed and the rounded numbers that are described above, and none has fewer figures or more differences than the one before it. Books with different seeds share no recipe.
-- The lists of which puzzles each solutions sheet answers hold every puzzle just once, in order and three to a sheet.
+- The list of parts to draw for a figure has every part that shows, and no other.
+- In black and white, figures that differ only in color show the same parts, and a figure's shapes are filled only with black or white.
+- The list of impostors has all of the twins' near matches, and nobody else.
+- The list of an impostor's mistakes has all of its differences from the twins, and nothing else. Each gives the part that the impostor shows, and the part that both twins show instead.
+- Each puzzle in a book gets the seed, figures and differences that "Books" describes. None has fewer figures or more differences than the one before it.
+- Books with different seeds share no recipe.
+- Each puzzle in a book is assigned to just one solutions sheet, in order and three to a sheet.
 
-The proofs stop at those lists of parts, shapes and puzzles. How the parts look, how the command line is read, and what's written on the pages, keys and solutions, is only tested.
-
-**Checked on every run,** by a check that's proved to let no other puzzle through:
+**Checked on every run,** by a check that's proved to refuse any puzzle that breaks one of these rules:
 - Exactly one pair shows the same parts, and they don't have consecutive numbers.
-- By the layout's word on who stands where, the twins aren't in adjoining rows and less than a column apart. That this is where the SVG puts them is only tested, at every crowd size.
+- The twins don't stand one above the other. The proof takes the layout code's word for which places those are. That they're the ones in adjoining rows and less than a column apart is only tested, at every crowd size.
 - Every figure has a near match at exactly the chosen number of differences, and only the twins are closer.
 - The twins have three to six impostors.
-- Every figure has a near match with its own skin, and no impostor's skin differs from the twins'.
+- Every figure has a near match with the same skin, and every impostor has the twins' skin.
 - A part that shows at all shows on at least four figures, and on at least one in eight.
+
+All of these proofs are about lists of parts, shapes and puzzles, and not about the finished sheets. They trust src/parts.stet to say which features are colors and what covers what. Reading the command line, turning the lists into pictures and words, sizing them for the paper and saving them are only tested.
 
 **Only tested:**
 - The search finds a fair puzzle, and over many pages the twins' parts are about as common as anyone's.
 - Recipes keep the crowds that they had, apart from those whose twins stood one above the other. A sample of 134 is pinned.
-- Each difference can be seen, with ordinary sight and with simulated protanopia and deuteranopia. Tests paint the figures, and expect a square millimeter to change by 0.1 in Oklab for all three, at the smallest size that's printed, which is on an A5 page of 66. They try every pair of parts, and every mix within seven groups of features that overlap, but not every whole figure.
+- Each difference on a page can be seen, with ordinary sight and with simulated protanopia and deuteranopia. Tests paint the figures, and expect a square millimeter to change by 0.1 in Oklab for all three, at the smallest size that a page has, which is on an A5 page of 66. Keys and solutions may draw figures smaller than that. The tests try every pair of parts, and every mix within seven groups of features that overlap, but not every whole figure.
 - Each cover hides all of its detail.
 - The key's words fit the pictures. src/art.tests gives each name a rough shape or a range of colors, which tells that part from the others for its feature. Whether a star is a good star still takes a person to judge.
 - The SVG paints just those figures, with their patterns clipped, and has no color in black-and-white mode. At every crowd size, no figure is covered or off the paper.
@@ -95,7 +99,7 @@ The proofs stop at those lists of parts, shapes and puzzles. How the parts look,
 - The key circles the twins, rings just the impostors' mistakes, and words its notes rightly. Whether its text fits is judged by an estimate of the letters' width.
 - Neither a failure while saving nor a second run at the same time leaves a page without its own key.
 - No two puzzles share a file's name, and a save leaves every other file alone.
-- A run with no `--seed` replaces nothing. A single puzzle's save that has no room, or can't replace one of its two files, changes nothing. But a crash or a disk error just as the files are put in place can leave a key with no page, which the same command makes again.
+- A run with no `--seed` replaces nothing. A single puzzle's save that has no room, or can't replace one of its two files, changes nothing. But a crash or a disk error just as the files are put in place can leave a key with no page, and so can a disk that only then says it's full. The same command makes the page again.
 - On A4, pages, keys and books are byte for byte what they were before there was A5. Three pairs and two books are pinned.
 - An A5 page, key or solutions sheet is the A4 one but for its outer size. The two papers share no name, and a save on one leaves the other's files alone.
 - An A5 page of more than 66 figures is refused before anything is printed or saved. At each of those sizes, a sample page has a wink that would be too small on A5.
