@@ -22,3 +22,34 @@ I found one small bug, and no unfair puzzle or wrong answer.
 - **A4.** 200 pages, their keys and a book of 99 match the bytes from before there was A5.
 - **Saving.** After about 400 kills, interrupts and disk errors, each at a chosen file call, no page lacked its answer, and a second run completed the save and left nothing else behind. I also tried six runs at once, a book inside a book's folder, a limit on file size, links, and a pipe or a folder in a file's place.
 - **Options.** The edge of each range, malformed ranges and papers, odd folder names, and a full or closed standard output.
+
+## 2027-01-08, at b063d9b
+A second review, which looked where the first didn't. I found one very small bug, and no unfair puzzle or wrong answer.
+
+### Bug: a black-and-white page can be the color page with the color taken out
+- **Input:** `twins -s 33166 -n 12`, and then the same with `-b`.
+- **Right answer:** two different crowds. NOTES.md says that "a seed's black-and-white page isn't its color page with the color taken out".
+- **What it did:** it drew the same twelve figures in the same order. Both keys give 7 and 10 as the twins, and have the same four notes. Each page is a fair puzzle alone. This is the only such seed under a million with `-n 12`, so it matters less than point 1 below, which is common.
+
+### For the owner to decide
+1. **A puzzle often gives away another that has the same seed.** `-s 1 -n 20` has its twins at 3 and 7 both with and without `-b`. `--book 12 -s 7 -n 20` shares the answers to puzzles 6, 7, 9 and 12 with its `-b` edition. So a child who has solved the color pages already knows some of the answers for those to color in. The table counts such answers in books of 99 with the seeds 0 to 9. A change of size can also keep the twins' whole outfit: `-n 40` and `-n 41` drew the very same twins for 153 of the seeds 0 to 199, such as `-s 1`. No rule forbids either, and a cure would change crowds that have to stay as they are. Using a new seed for each edition avoids both.
+
+   | Options | Same answer with `-b`, of 990 | With the next seed's `-b` page instead |
+   |-|-|-|
+   | `-n 12` | 268 | 24 |
+   | `-n 20` | 393 | 3 |
+   | `-n 20 -d 2` | 458 | 4 |
+   | `-n 20 -d 5` | 13 | 8 |
+   | `-n 40` | 54 | 2 |
+2. **Printing from a browser can take a wink below the bar.** With margins of 10 mm, Chromium shrinks an A4 sheet to 91% and an A5 sheet to 87%. By scaling, a wink then changes about 0.9 mm² on an A4 page of 120, and 0.8 mm² on an A5 page of 66. With no margins the size is right. README.md doesn't say to print at full size. On US Letter, an A4 page spills onto a second sheet.
+
+The first review's point 5 only concerns root's privileges. With those dropped, a read-only page or key is refused with exit 3, and the page keeps its edits.
+
+### What I tried, with no fault
+- **Shortcuts to the answer.** I counted over 153,600 crowds, from a separate caller of the program's search, at ten sizes, with 1, 3 and 5 differences, in both modes. The twins wore a page's rarest part at most three points more often than anyone else. No part or place gave them away, and no two seeds gave the same crowd.
+- **Line art at its smallest.** Chromium painted 4,108 near matches from 40 black-and-white A4 pages of 120, at 600 dpi with every dot black or white. The least change was a wink, at 1.05 mm².
+- **Real type.** Chromium measured the text of 200 keys and 66 solutions sheets, most with long notes. None was cut off or ran into other text, in Liberation Serif, which has Times's widths, or in the wider DejaVu Serif. Georgia wasn't available.
+- **Printing.** Pages, keys and a solutions sheet each made a PDF of one sheet on their own paper. Nothing was printed on paper.
+- **Sheets in one document.** Across 687 pages, keys and solutions, including books that share puzzles, no id had two meanings.
+- **Saving.** I tried 28 forms of folder path, umasks, shared and unwritable folders, a hard link, and backups whose names resemble the program's own. A page saved again keeps its permissions. I also made the system refuse locks, modes and its newer file calls. Where a folder can't be locked, the save exits with 3 and changes no file. A path through a folder that's missing, as in `-o missing/../book`, is refused too.
+- **Options.** Repeated and joined options, the largest seed, and numbers with signs, leading zeros or too many digits.
