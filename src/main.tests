@@ -390,6 +390,17 @@ test "--out saves a book in a folder of its own, and prints its pages and then i
   })
 }
 
+test "a book's page and its answer give the options for that page's key" with scenarios {
+  with_tool(() => {
+    expect run_command("--book 3 -s 7 -o out").exit_code == 0
+    for name in ["puzzle-02.svg", "solutions-01.svg"] {
+      expect read_file("out/twins-7-book3/{name}")?.contains(">-s 702 -n 40 -d 1<") == true
+    }
+
+    expect run_command("-s 702 -n 40 -d 1 --key").stdout.contains(">The twins are 8 and 11.<")
+  })
+}
+
 const small_book = Plan { seed: 7, size: 4, figures: (12, 12) }
 const small_book_command = "--book 4 -s 7 -n 12 -o out"
 const small_book_folder = "out/twins-7-book4-n12"
