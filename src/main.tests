@@ -4,7 +4,8 @@ import system { FakeDisk }
 import tasks
 import server/scenarios { CommandResult, main_host, read_file, run_command, write_file }
 import ./figures { Mode }
-import ./reading { between, reduced_to_a5 }
+import ./reading { answers_on, between, figures_on, reduced_to_a5, twins_on, words_in }
+import ./viewer { Mark, marks_on }
 
 fn with_tool(scene: fn()) {
   scenarios.run(main, autostart: false, files: [("taken", "a")], scene)
@@ -398,6 +399,37 @@ test "a book's page and its answer give the options for that page's key" with sc
     }
 
     expect run_command("-s 702 -n 40 -d 1 --key").stdout.contains(">The twins are 8 and 11.<")
+  })
+}
+
+// Returns the one line among these marks that reads as a command's options.
+fn options_in(marks: [Mark]) -> Text {
+  found = words_in(marks).filter(line => line.starts_with("-"))
+  expect found.size == 1
+  found[0]
+}
+
+test "whoever has just a book's page, or its answer, can make that page's own key" (last: Recipe)
+    with scenarios {
+  set_time_limit(120s)
+  mode = if last.mode is :black_and_white { " -b" } else { "" }
+  book = "--book 4 -s {last.seed % 1_000_000_000} -n 12-{last.size} -d 5-{last.differences}{mode}"
+  with_tool(() => {
+    listed = run_command(book).stdout.lines().map(line => between(line, ": ", ","))
+    saved = run_command("{book} -o out").stdout
+      .lines()
+      .map(path => read_file(path) else panic("it wasn't saved"))
+
+    answers = saved[4..].flat_map(sheet => answers_on(sheet))
+    for at, page in saved[..4] {
+      options = options_in(marks_on(page))
+      expect options_in(answers[at]) == options and listed[at] == options
+      expect figures_on(run_command(options).stdout) == figures_on(page)
+
+      twins = twins_on(page)
+      key = run_command("{options} --key").stdout
+      expect key.contains(">The twins are {twins[0]} and {twins[1]}.<")
+    }
   })
 }
 

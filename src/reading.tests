@@ -23,6 +23,15 @@ pub fn figures_on(sheet: Str) -> List<Printed> {
   })
 }
 
+// Solves a page from its SVG alone.
+pub fn twins_on(page: Str) -> List<Int> {
+  printed = figures_on(page)
+  printed.filter_map(figure => {
+    is_twin = printed.count(other => other.drawing == figure.drawing) == 2
+    if is_twin { figure.caption.to_int() } else { none }
+  })
+}
+
 pub fn between(text: Str, start: Str, end: Str) -> Text {
   rest = text.cut_text(start).1 else panic("the start is missing")
   rest.cut_text(end).0
@@ -56,6 +65,21 @@ pub fn figure_marks(marks: [Mark]) -> List<List<Mark>> {
     if not mark.style.classes.has("figure") { continue }
     figure.push(mark)
     if mark.form is :words(_, _, _) { found.push(replace(edit figure, [])) }
+  }
+
+  found
+}
+
+pub fn words_in(marks: [Mark]) -> List<Text> {
+  marks.filter_map(mark => if mark.form is :words(text, _, _) { text } else { none })
+}
+
+// Returns the marks of each answer, which begin with its heading.
+pub fn answers_on(sheet: Str) -> List<List<Mark>> {
+  var found = List<List<Mark>>()
+  for mark in viewer.marks_on(sheet) {
+    if mark.form is :words(text, _, _) and text.starts_with("Puzzle ") { found.push([]) }
+    if not found.is_empty() { found[found.size - 1].push(mark) }
   }
 
   found

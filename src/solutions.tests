@@ -6,7 +6,8 @@ import ./figures { Mode }
 import ./parts { Feature }
 import ./puzzles { Recipe }
 import ./reading {
-  box_of, figure_marks, figures_on, is_black_and_white, reduced_to_a5, tags_pair_up,
+  answers_on, box_of, figure_marks, is_black_and_white, reduced_to_a5, tags_pair_up, twins_on,
+  words_in,
 }
 import ./viewer { Bounds, Mark, Style, a4, marks_on, units_per_mm }
 import ./casting
@@ -19,30 +20,6 @@ fn book_up_to(last: Recipe) -> Book {
     figures: (12, last.size),
     differences: (5, last.differences),
     mode: last.mode,
-  })
-}
-
-fn words_in(marks: [Mark]) -> List<Text> {
-  marks.filter_map(mark => if mark.form is :words(text, _, _) { text } else { none })
-}
-
-// Returns the marks of each answer, which begin with its heading.
-fn answers_on(sheet: Str) -> List<List<Mark>> {
-  var found = List<List<Mark>>()
-  for mark in marks_on(sheet) {
-    if mark.form is :words(text, _, _) and text.starts_with("Puzzle ") { found.push([]) }
-    if not found.is_empty() { found[found.size - 1].push(mark) }
-  }
-
-  found
-}
-
-// Solves a page from its SVG alone.
-fn twins_on(page: Str) -> List<Int> {
-  printed = figures_on(page)
-  printed.filter_map(figure => {
-    is_twin = printed.count(other => other.drawing == figure.drawing) == 2
-    if is_twin { figure.caption.to_int() } else { none }
   })
 }
 
