@@ -20,7 +20,8 @@ The owner has settled the others, and the answers are at the end.
 12. Saving a book never replaces another book or a single puzzle.
 13. A puzzle that I print on both papers has the same crowd and the same answer on each.
 14. Saving on one paper never replaces what I saved on the other.
-15. On A4, every page, key and book is byte for byte what it was before there was A5.
+15. On A4, every page, key and book is byte for byte what it was before there was A5, apart from the options on a book's sheets.
+16. The options on a book's page and on its answer are the same, and give that page's own key.
 
 Every rule for pages and keys, here and below, holds for a book's pages and solutions too. The sizes below are those on A4, and on A5 they're reduced with the sheet. But the square millimeter that lets a difference be seen on a page is the same on either paper.
 
@@ -40,7 +41,7 @@ Every rule for pages and keys, here and below, holds for a book's pages and solu
 - A page or a key that's read-only, or is a link, isn't replaced.
 - Runs that save to the same folder take turns, so one may wait for another.
 - A book's puzzle is the one that its seed and options give alone, and books with different seeds share no recipe.
-- A book's page has the figures at the same size and places as the single page, and its foot says only "Puzzle 2", in 6 mm type.
+- A book's page has the figures at the same size and places as the single page, and its foot says "Puzzle 2" in 6 mm type. Its options are in 3 mm type, at the right of that line and of its answer's heading.
 - An answer in a book shows the twins and then the impostors, each in the order of their numbers, and has the key's notes word for word, with their heading.
 - On a solutions sheet, figures are no smaller than on a page of 120, and all type is 3 mm or more. Nothing is cut off or runs into another figure or any text, even with six impostors of five differences.
 - A book's folder that's a link isn't followed, so the save fails.

@@ -18,7 +18,7 @@ Makes a page for an activity book: a crowd of cartoon gift bearers, only two of 
 | `-d`, `--differences N` | How many details set a figure apart from its near match: 1 (the default, and the hardest) to 5 |
 | `-b`, `--black-and-white` | Line art, in which no difference depends on color |
 | `-o`, `--out FOLDER` | Saves the page and its key there. With `--seed` it replaces any files with their two names, and otherwise it picks a seed whose names are free |
-| `-k`, `--key` | Prints the key in place of the page. Give it the page's seed and options, which are at the page's foot |
+| `-k`, `--key` | Prints the key in place of the page. Give it the page's seed and options, which are at the page's foot. For a book's page, see "Books" |
 | `--book P` | Makes a book of 2 to 99 puzzles, as described below |
 | `--paper SIZE` | `a4` (the default) or `a5`, in lower or upper case. An A5 page has at most 66 figures |
 
@@ -39,8 +39,12 @@ Without `--out`, it saves nothing and prints the contents:
     Puzzle 3: -s 3 -n 20 -d 2 -b, twins 1 and 11
 
 With `--out FOLDER`, the book gets its own folder in there, such as `twins-7-book5-n12-40-d3-1-b`, whose name leaves out the defaults as a page's does. The run prints the paths of its files:
-- `puzzle-01.svg` onward are the pages. Each one's foot says just "Puzzle 1" and so on.
-- `solutions-01.svg` onward have three answers each. An answer shows the twins, circled, and the closest impostors with their mistakes ringed, above the key's notes.
+- `puzzle-01.svg` onward are the pages. Each one's foot says "Puzzle 1" and so on, and gives its options in small type, just as the contents do.
+- `solutions-01.svg` onward have three answers each. An answer shows the twins, circled, and the closest impostors with their mistakes ringed, above the key's notes. Its page's options are beside its heading, so loose solutions can be matched to their book.
+
+**To get a book page's key,** add `--key` to the options at its foot. The number after "Puzzle" is only its place in the book, and isn't its seed. The second page of `--book 3 -s 7` says "Puzzle 2" and `-s 702 -n 40 -d 1`, so its key is:
+
+    tmp/twins -s 702 -n 40 -d 1 --key > key.svg
 
 Saving the same book again replaces its own files and no others. With no seed, it picks one whose folder doesn't exist. If any puzzle can't be made, nothing is saved. If a save fails or is interrupted, every page that's there has its answer, and the same options complete the book, with the seed from the folder's name.
 
@@ -100,10 +104,11 @@ All of these proofs are about lists of parts, shapes and puzzles, and not about 
 - Neither a failure while saving nor a second run at the same time leaves a page without its own key.
 - No two puzzles share a file's name, and a save leaves every other file alone.
 - A run with no `--seed` replaces nothing. A single puzzle's save that has no room, or can't replace one of its two files, changes nothing. But a crash or a disk error just as the files are put in place can leave a key with no page, and so can a disk that only then says it's full. The same command makes the page again.
-- On A4, pages, keys and books are byte for byte what they were before there was A5. Three pairs and two books are pinned.
+- On A4, pages, keys and books are byte for byte what they were before there was A5, apart from the options on a book's sheets. Three pairs and two books are pinned.
 - An A5 page, key or solutions sheet is the A4 one but for its outer size. The two papers share no name, and a save on one leaves the other's files alone.
 - An A5 page of more than 66 figures is refused before anything is printed or saved. At each of those sizes, a sample page has a wink that would be too small on A5.
 - A book's page is the single page but for its foot. Its answer is under its own number, names the twins that the page shows, and has the same figures, rings and notes as its key.
+- A book's page, its answer and the contents give the same options, and those make that page's own key.
 - On an A4 solutions sheet, figures are no smaller than on a page of 120, type is 3 mm or more, and nothing collides or is cut off, even with six impostors of five differences. The letters' width is estimated here too.
 - No two books share a folder, and saving one leaves every other file alone. A kill, a power loss, a failing disk or a second run leaves no page without its answer, and the same command completes the book. A book is saved three pages and their solutions at a time, so a save that fails may have saved some of it.
 

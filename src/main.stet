@@ -209,11 +209,8 @@ fn contents(book: Book) -> Text {
   var lines = ""
   for number in 1..=book.plan.size {
     puzzle = book.puzzle(number)
-    recipe = puzzle.recipe
-    mode = if recipe.mode is :black_and_white { " -b" } else { "" }
-    options = "-s {recipe.seed} -n {recipe.size} -d {recipe.differences}{mode}"
     twins = "{sheets.number(puzzle.twins.0)} and {sheets.number(puzzle.twins.1)}"
-    lines.add("Puzzle {number}: {options}, twins {twins}\n")
+    lines.add("Puzzle {number}: {sheets.options_for(puzzle.recipe)}, twins {twins}\n")
   }
 
   lines

@@ -17,9 +17,12 @@ pub fn puzzle_page(puzzle: Puzzle, paper: Paper = :a4) -> Text {
 }
 
 pub fn book_page(book: Book, puzzle_number: Int, paper: Paper = :a4) -> Text {
-  foot: Html =
-    "<text x='{middle}' y='1158' font-size='24' font-weight='bold'>Puzzle {puzzle_number}</text>"
-  page_with_foot(book.puzzle(puzzle_number), foot, paper)
+  puzzle = book.puzzle(puzzle_number)
+  foot: Html = """
+    <text x='{middle}' y='1158' font-size='24' font-weight='bold'>Puzzle {puzzle_number}</text>
+    {options_label(puzzle.recipe, baseline: 1158)}
+    """
+  page_with_foot(puzzle, foot, paper)
 }
 
 fn page_with_foot(puzzle: Puzzle, foot: Html, paper: Paper) -> Text {
@@ -104,6 +107,17 @@ pub fn describe(recipe: Recipe) -> Text {
   differences = recipe.differences.with_noun("difference", "differences")
   mode = recipe.mode.name.replace("_", " ")
   "Puzzle {recipe.seed} · {recipe.size} figures · near matches have {differences} · {mode}"
+}
+
+// The command's options that make this puzzle alone, or with --key its key.
+pub fn options_for(recipe: Recipe) -> Text {
+  mode = if recipe.mode is :black_and_white { " -b" } else { "" }
+  "-s {recipe.seed} -n {recipe.size} -d {recipe.differences}{mode}"
+}
+
+// Puts them in 3 mm type, in the room to the right of the longest heading that an answer can have.
+pub fn options_label(recipe: Recipe, baseline: Int) -> Html {
+  "<text x='716' y='{baseline}' font-size='12'>{options_for(recipe)}</text>"
 }
 
 fn bunting() -> List<Shape> {

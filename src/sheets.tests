@@ -139,7 +139,9 @@ test "a black-and-white page has no color, and no gray" {
 expect describe(Recipe { seed: 9, differences: 2, mode: :black_and_white })
   == "Puzzle 9 · 40 figures · near matches have 2 differences · black and white"
 
-test "a book's page is the single page, with only its number at the foot" (recipe: Recipe) {
+test "a book's page is the single page, with only its number and options at the foot" (
+  recipe: Recipe,
+) {
   set_time_limit(120s)
   plan = Plan {
     seed: Int(recipe.seed % 1_000_000_000),
@@ -151,19 +153,21 @@ test "a book's page is the single page, with only its number at the foot" (recip
 
   page = book_page(make_book(plan), 2)
   single = puzzle_page(make_puzzle(plan.recipe(2)))
-  expect page.lines().filter(line => not line.contains(">Puzzle "))
+  expect reading.without_options(page).lines().filter(line => not line.contains(">Puzzle "))
     == single.lines().filter(line => not line.contains(">Puzzle "))
   expect page.count(">Puzzle ") == 1 and between(page, ">Puzzle ", "<") == "2"
+  expect page.count(">-s ") == 1
 }
 
-test "a book's page has a large number, which is clear of a crowd of any size" {
+test "a book's page has a large number and small options, clear of a crowd of any size" {
   set_time_limit(120s)
   size = each(12..=120)
   marks = marks_on(book_page(make_book(Plan { seed: 3, size: 2, figures: (12, size) }), 2))
   expect_nothing_hidden(marks)
 
-  foot = marks[marks.size - 1]
-  expect foot.form is :words(text, _, _) and text == "Puzzle 2"
-  expect foot.style.font_size >= 6.0 * viewer.units_per_mm
-  expect foot.bounds().top >= F64(body.top + body.height)
+  foot = marks.last_items(2)
+  expect reading.words_in(foot) == ["Puzzle 2", "-s 302 -n {size} -d 1"]
+  expect foot[0].style.font_size >= 6.0 * viewer.units_per_mm
+  expect foot[1].style.font_size == 3.0 * viewer.units_per_mm
+  expect foot.all(line => line.bounds().top >= F64(body.top + body.height))
 }

@@ -1,5 +1,5 @@
-// A book's solutions. Each answer has a heading, a row with the twins and their impostors, and the
-// key's notes.
+// A book's solutions. Each answer has a heading with its page's options beside it, a row with the
+// twins and their impostors, and the key's notes.
 import fnv
 import markup
 import ./answer_key { circle_thickness, notes_title }
@@ -56,6 +56,7 @@ fn answer(puzzle: Puzzle, puzzle_number: Int, top: Int, edit pen: Pen) -> Html {
   """
     <g class='answer' font-size='{font_size}'>
     <text x='{middle}' y='{top + 18}' font-size='18' font-weight='bold'>{heading}</text>
+    {sheets.options_label(puzzle.recipe, baseline: top + 18)}
     {lineup(puzzle, top + heading_height, notes_top, edit pen)}
     {notes(puzzle, notes_top)}</g>
 

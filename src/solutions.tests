@@ -40,7 +40,10 @@ fn expect_true_answer(marks: [Mark], book: Book, puzzle_number: Int) {
   key_notes = key_words[2..key_words.size - 1]
   impostors = key_notes.filter_map(line => (try line.strip_prefix("Number ")).cut(' ').0.to_int())
   shown = twins + impostors
-  heading: List<Text> = ["Puzzle {puzzle_number}: the twins are {twins[0]} and {twins[1]}."]
+  heading: List<Text> = [
+    "Puzzle {puzzle_number}: the twins are {twins[0]} and {twins[1]}.",
+    sheets.options_for(book.plan.recipe(puzzle_number)),
+  ]
   expect words_in(marks) == heading + shown.map(caption => "{caption}") + key_notes
 
   circles = marks.filter(mark => mark.style.classes.has("twin"))
@@ -132,6 +135,28 @@ test "a sheet has room for three answers with six impostors of five differences"
   for at, marks in answers_on(sheet) { expect_true_answer(marks, book, at + 1) }
 }
 
+test "the longest options fit beside an answer's heading, and beside a page's number" {
+  book =
+    make_book(Plan { seed: books.max_seed, size: 12, figures: (120, 120), mode: :black_and_white })
+
+  sheet = solutions_sheet(book, 4)
+  expect_clear_sheet(sheet)
+
+  // No puzzle's number or twins could be longer than these.
+  for (marks, longest) in [
+    (answers_on(sheet)[2][..2], "Puzzle 99: the twins are 118 and 120."),
+    (marks_on(sheets.book_page(book, 12)).last_items(2), "Puzzle 99"),
+  ] {
+    :words(_, x, y) = marks[0].form else panic("there's no heading")
+    heading = Mark { ..marks[0], form: :words(longest, x, y) }
+    expect marks[1].form is :words(text, _, baseline)
+      and text == "-s 99999999912 -n 120 -d 1 -b"
+      and baseline == y
+    expect heading.bounds().right + 5.0 * units_per_mm < marks[1].bounds().left
+    expect printable.holds(marks[1].bounds())
+  }
+}
+
 test "the longest note there could be fits between the margins" {
   wordiest = Feature.all.map(feature => feature.parts().map(part => part.words.size).sorted())
   longest = wordiest.map(sizes => sizes[sizes.size - 1]).sorted().last_items(5).sum()
@@ -173,7 +198,7 @@ test "an id never means two things, whichever books, pages and keys are put toge
 }
 
 // Each number is a hash of the pages and the solutions that were made before there was A5.
-test "books on A4 stay byte for byte as they are" {
+test "but for their options, books on A4 stay byte for byte as they are" {
   printed: List<(Plan, u64)> = [
     (Plan { seed: 7, size: 4, figures: (12, 40), differences: (3, 1) }, 0xa9bf1f0615eca953),
     (
@@ -186,7 +211,7 @@ test "books on A4 stay byte for byte as they are" {
   book = make_book(plan)
   pages = List.filled_by(plan.size, at => sheets.book_page(book, at + 1))
   answers = List.filled_by(plan.solution_sheets(), at => solutions_sheet(book, at + 1))
-  expect fnv.hash_64((pages + answers).join("")) == hash
+  expect fnv.hash_64(reading.without_options((pages + answers).join(""))) == hash
 }
 
 test "on A5, a book's pages and solutions are the A4 ones, reduced" (last: Recipe) {

@@ -1,6 +1,7 @@
 #!/bin/sh
 # Has the built program, $PROGRAM, save the largest book. Solves each page from its SVG alone, and
-# compares the answer with the solutions' and the contents'. It starts in an empty folder.
+# compares the answer with the solutions', the contents' and that of the key for the page's options.
+# It starts in an empty folder.
 set -e
 
 options='--book 99 --seed 999999999 --figures 120 --differences 5-1'
@@ -23,7 +24,10 @@ for number in $(seq 99); do
   sheet=$(printf '%s/solutions-%02d.svg' "$book" $(((number + 2) / 3)))
   twins=$(solve "$page")
   grep -q ">Puzzle $number<" "$page"
-  grep -q "^Puzzle $number: .*, twins $twins\$" contents
+  recipe=$(grep -o '>-s [^<]*' "$page" | cut -c 2-)
+  grep -qx "Puzzle $number: $recipe, twins $twins" contents
+  grep -A 1 ">Puzzle $number: " "$sheet" | grep -q ">$recipe<"
+  "$PROGRAM" $recipe --key | grep ">The twins are $twins\.<" > /dev/null
   test "$(grep -o ">Puzzle $number: [^<]*" "$sheet")" = ">Puzzle $number: the twins are $twins."
 done
 
