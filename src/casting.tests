@@ -25,6 +25,12 @@ test "on page 21, whose rows hold eight, one twin isn't right above the other" {
   expect second != first + 8
 }
 
+test "a seed's color page doesn't give away its black-and-white one" {
+  (seed, size) = each((33166, 12), (1, 20), (706, 20), (707, 20), (709, 20), (712, 20))
+  color = Recipe { seed: u64(seed), size }
+  expect make_puzzle(Recipe { ..color, mode: :black_and_white }).twins != make_puzzle(color).twins
+}
+
 // A page that's in print has to keep its answer. Each number here is a hash of the crowds that the
 // first seeds gave before stacked twins were refused, less the seeds whose twins were stacked.
 test "a recipe whose twins were never stacked keeps its crowd, in the same order" {

@@ -77,6 +77,7 @@ test "a file's name gives its seed, and each option that isn't the default" with
     expect_save("-s 1 -n 120", "twins-1-n120")
     expect_save("-s 24 -d 5", "twins-24-d5")
     expect_save("-s 21", "twins-21")
+    expect_save("-s 33166 -n 12 -b", "twins-33166-n12-b")
   })
 }
 
@@ -293,6 +294,28 @@ test "--book lists each puzzle's options and twins, and saves nothing" with scen
   })
 }
 
+test "a book's color puzzles keep their answers, as do black-and-white ones with their own"
+    with scenarios {
+  with_tool(() => {
+    expect_lines("--book 7 -s 7 -n 20", [
+      "Puzzle 1: -s 701 -n 20 -d 1, twins 10 and 20",
+      "Puzzle 2: -s 702 -n 20 -d 1, twins 2 and 10",
+      "Puzzle 3: -s 703 -n 20 -d 1, twins 8 and 15",
+      "Puzzle 4: -s 704 -n 20 -d 1, twins 10 and 16",
+      "Puzzle 5: -s 705 -n 20 -d 1, twins 1 and 20",
+      "Puzzle 6: -s 706 -n 20 -d 1, twins 1 and 8",
+      "Puzzle 7: -s 707 -n 20 -d 1, twins 2 and 10",
+    ])
+    expect_lines("--book 5 -s 7 -n 20 -b", [
+      "Puzzle 1: -s 701 -n 20 -d 1 -b, twins 6 and 18",
+      "Puzzle 2: -s 702 -n 20 -d 1 -b, twins 9 and 12",
+      "Puzzle 3: -s 703 -n 20 -d 1 -b, twins 5 and 20",
+      "Puzzle 4: -s 704 -n 20 -d 1 -b, twins 3 and 5",
+      "Puzzle 5: -s 705 -n 20 -d 1 -b, twins 9 and 20",
+    ])
+  })
+}
+
 test "each line of a random book's contents makes its puzzle alone" with scenarios {
   with_tool(() => {
     lines = run_command("--book 3 -n 12-15 -d 2-1 -b").stdout.lines().map(line => "{line}.")
@@ -387,6 +410,17 @@ test "--out saves a book in a folder of its own, and prints its pages and then i
       "--book 2 -s 7 -n 40-41 -d 1-1 -o out",
       Plan { seed: 7, size: 2, figures: (40, 41) },
       "out/twins-7-book2-n40-41",
+    )
+    expect_book(
+      "--book 2 -s 999999999 -n 120 -d 5 -b -o out",
+      Plan {
+        seed: 999999999,
+        size: 2,
+        figures: (120, 120),
+        differences: (5, 5),
+        mode: :black_and_white,
+      },
+      "out/twins-999999999-book2-n120-d5-b",
     )
   })
 }
