@@ -25,6 +25,15 @@ pub fn make_puzzle(recipe: Recipe) -> Puzzle {
   fail NoFairCrowd {}
 }
 
+// Solving a color page never gives a reader the answer to its black-and-white one.
+pub proof fn modes_differ_in_answer(color: Recipe, line_art: Recipe) {
+  require color.mode is :color, line_art == Recipe { ..color, mode: :black_and_white }
+
+  claim if make_puzzle(color) succeeds and make_puzzle(line_art) succeeds {
+    make_puzzle(line_art).twins != make_puzzle(color).twins
+  }
+}
+
 fn try_crowd(recipe: Recipe, attempt: Int) -> Puzzle? {
   claim if result is some(puzzle) { puzzle.recipe == recipe }
 

@@ -56,6 +56,16 @@ test "a recipe whose twins were never stacked keeps its crowd, in the same order
   expect fnv.hash_64(crowds) == hash
 }
 
+test "no black-and-white puzzle has its color puzzle's answer" (recipe: Recipe) {
+  set_time_limit(120s)
+
+  // Small crowds are the likeliest to share one, so each draw tries those too.
+  for size in [recipe.size, 12, 15, 20, 25] {
+    color = Recipe { ..recipe, size, mode: :color }
+    expect make_puzzle(Recipe { ..color, mode: :black_and_white }).twins != make_puzzle(color).twins
+  }
+}
+
 // Adds up how many figures show each of this one's parts.
 fn commonness(puzzle: Puzzle, look: Look) -> Int {
   look.parts().sum(part => puzzle.crowd.count(other => other.shows(part)))
