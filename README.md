@@ -94,7 +94,7 @@ All of these proofs are about lists of parts, shapes and puzzles, and not about 
 
 **Only tested:**
 - The search finds a fair puzzle, and over many pages the twins' parts are about as common as anyone's.
-- Recipes keep the crowds that they had, apart from those whose twins stood one above the other. A sample of 134 is pinned.
+- Recipes keep the crowds that they had, apart from those whose twins stood one above the other. A sample of 157 is pinned.
 - Each difference on a page can be seen, with ordinary sight and with simulated protanopia and deuteranopia. Tests paint the figures, and expect a square millimeter to change by 0.1 in Oklab for all three, at the smallest size that a page has, which is on an A5 page of 66. Keys and solutions may draw figures smaller than that. The tests try every pair of parts, and every mix within seven groups of features that overlap, but not every whole figure.
 - Each cover hides all of its detail.
 - The key's words fit the pictures. src/art.tests gives each name a rough shape or a range of colors, which tells that part from the others for its feature. Whether a star is a good star still takes a person to judge.
