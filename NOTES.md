@@ -20,8 +20,9 @@ The owner has settled the others, and the answers are at the end.
 12. Saving a book never replaces another book or a single puzzle.
 13. A puzzle that I print on both papers has the same crowd and the same answer on each.
 14. Saving on one paper never replaces what I saved on the other.
-15. On A4, every page, key and book is byte for byte what it was before there was A5, apart from the options on a book's sheets.
+15. On A4, every page, key and book is byte for byte what it was before there was A5, apart from the options on a book's sheets and the new crowds that rule 17 calls for.
 16. The options on a book's page and on its answer are the same, and give that page's own key.
+17. A black-and-white puzzle never has its twins at the same two numbers as the color puzzle with the same seed, figures and differences.
 
 Every rule for pages and keys, here and below, holds for a book's pages and solutions too. The sizes below are those on A4, and on A5 they're reduced with the sheet. But the square millimeter that lets a difference be seen on a page is the same on either paper.
 
@@ -30,7 +31,7 @@ Every rule for pages and keys, here and below, holds for a book's pages and solu
 - A near match is never made by changing a figure's skin, and the key never names a skin. Two figures that aren't twins may still be that close by chance, with different skins.
 - A near match is more often made by a small change than by a new hat or a new coat color.
 - The twins never have consecutive numbers, and never stand in adjoining rows with their centers less than a column's spacing apart. That rules out the half step beside a short row, and allows true diagonal neighbors.
-- A recipe keeps its crowd, in the same order, so that printed pages keep their answers. But one whose twins once stood one above the other, such as `-s 21`, has a new crowd, so a page printed from it needs the key that was made with it.
+- A recipe keeps its crowd, in the same order, so that printed pages keep their answers. But one whose twins once stood one above the other, such as `-s 21`, or once broke rule 17, has a new crowd, so a page printed from it needs the key that was made with it. Saving that recipe again replaces both.
 - The seed and the options, apart from the paper, together choose the puzzle, so a seed's black-and-white page isn't its color page with the color taken out.
 - A difference has to meet the bar for being seen with ordinary sight, with protanopia and with deuteranopia. The last two are judged by the simulation of Machado, Oliveira and Fernandes (2009) at full severity, clamped to the range 0 to 1.
 - Each color plainly fits its name in the key, and the page is bright and cheerful.

@@ -26,6 +26,10 @@ A file's name says which puzzle it is. After the seed comes `-nN` if the figures
 
 The colors suit readers with red-green color blindness (protanopia or deuteranopia). Other kinds of color blindness are out of scope, though no difference on a black-and-white page depends on color.
 
+A black-and-white puzzle never has its twins at the same two numbers as the color puzzle with the same seed, figures and differences. Other puzzles with one seed, such as `-n 40` and `-n 41`, may resemble each other, so use a new seed if that matters.
+
+**Keep the key of a black-and-white page that you printed earlier.** Those that had their color puzzle's answer, such as `-s 1 -n 20 -b`, now have new crowds, in books too. Such a page needs the key or the solutions that were made with it. `--key` gives the new crowd's, and saving again replaces the old files.
+
 It exits with 1 if it finds no fair puzzle, 2 for a wrong option, and 3 if it can't write.
 
 ## Books
@@ -78,6 +82,7 @@ A *recipe* is a puzzle's seed and options, apart from the paper. An *impostor* i
 - In black and white, figures that differ only in color show the same parts, and a figure's shapes are filled only with black or white.
 - The list of impostors has all of the twins' near matches, and nobody else.
 - The list of an impostor's mistakes has all of its differences from the twins, and nothing else. Each gives the part that the impostor shows, and the part that both twins show instead.
+- A black-and-white puzzle's twins are never at the same two places as those of the color puzzle with the same seed, figures and differences.
 - Each puzzle in a book gets the seed, figures and differences that "Books" describes. None has fewer figures or more differences than the one before it.
 - Books with different seeds share no recipe.
 - Each puzzle in a book is assigned to just one solutions sheet, in order and three to a sheet.
@@ -94,7 +99,7 @@ All of these proofs are about lists of parts, shapes and puzzles, and not about 
 
 **Only tested:**
 - The search finds a fair puzzle, and over many pages the twins' parts are about as common as anyone's.
-- Recipes keep the crowds that they had, apart from those whose twins stood one above the other. A sample of 157 is pinned.
+- Recipes keep the crowds that they had, apart from those whose twins stood one above the other, and black-and-white ones that had their color puzzle's answer. A sample of 157 is pinned.
 - Each difference on a page can be seen, with ordinary sight and with simulated protanopia and deuteranopia. Tests paint the figures, and expect a square millimeter to change by 0.1 in Oklab for all three, at the smallest size that a page has, which is on an A5 page of 66. Keys and solutions may draw figures smaller than that. The tests try every pair of parts, and every mix within seven groups of features that overlap, but not every whole figure.
 - Each cover hides all of its detail.
 - The key's words fit the pictures. src/art.tests gives each name a rough shape or a range of colors, which tells that part from the others for its feature. Whether a star is a good star still takes a person to judge.
@@ -104,7 +109,7 @@ All of these proofs are about lists of parts, shapes and puzzles, and not about 
 - Neither a failure while saving nor a second run at the same time leaves a page without its own key.
 - No two puzzles share a file's name, and a save leaves every other file alone.
 - A run with no `--seed` replaces nothing. A single puzzle's save that has no room, or can't replace one of its two files, changes nothing. But a crash or a disk error just as the files are put in place can leave a key with no page, and so can a disk that only then says it's full. The same command makes the page again.
-- On A4, pages, keys and books are byte for byte what they were before there was A5, apart from the options on a book's sheets. Three pairs and two books are pinned.
+- On A4, pages, keys and books are byte for byte what they were before there was A5, apart from those new crowds and the options on a book's sheets. Three pairs and two books are pinned.
 - An A5 page, key or solutions sheet is the A4 one but for its outer size. The two papers share no name, and a save on one leaves the other's files alone.
 - An A5 page of more than 66 figures is refused before anything is printed or saved. At each of those sizes, a sample page has a wink that would be too small on A5.
 - A book's page is the single page but for its foot. Its answer is under its own number, names the twins that the page shows, and has the same figures, rings and notes as its key.

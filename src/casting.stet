@@ -18,11 +18,13 @@ pub type NoFairCrowd {}
 pub fn make_puzzle(recipe: Recipe) -> Puzzle {
   claim if succeeds { result.recipe == recipe }
 
-  for attempt in 0..tries_per_crowd {
-    if try_crowd(recipe, attempt) is some(puzzle) { return puzzle }
+  // Both modes draw the same random numbers, so their twins would often stand in the same places.
+  color_answer = match recipe.mode {
+    :color => none
+    :black_and_white => search(Recipe { ..recipe, mode: :color }, avoiding: none)?.twins
   }
 
-  fail NoFairCrowd {}
+  search(recipe, avoiding: color_answer) else fail NoFairCrowd {}
 }
 
 // Solving a color page never gives a reader the answer to its black-and-white one.
@@ -32,6 +34,17 @@ pub proof fn modes_differ_in_answer(color: Recipe, line_art: Recipe) {
   claim if make_puzzle(color) succeeds and make_puzzle(line_art) succeeds {
     make_puzzle(line_art).twins != make_puzzle(color).twins
   }
+}
+
+// Returns the first fair puzzle whose twins aren't at the two places that it's avoiding.
+fn search(recipe: Recipe, avoiding: (Int, Int)?) -> Puzzle? {
+  claim if result is some(puzzle) { puzzle.recipe == recipe and puzzle.twins != avoiding }
+
+  for attempt in 0..tries_per_crowd {
+    if try_crowd(recipe, attempt) is some(puzzle) and puzzle.twins != avoiding { return puzzle }
+  }
+
+  none
 }
 
 fn try_crowd(recipe: Recipe, attempt: Int) -> Puzzle? {

@@ -11,7 +11,11 @@ test "the tightest recipes are met long before the search gives up" {
     mode: each(Mode.all),
   }
 
-  expect any attempt in 0..tries_per_crowd / 20 { try_crowd(recipe, attempt) is not none }
+  color_answer = make_puzzle(Recipe { ..recipe, mode: :color }).twins
+  expect any attempt in 0..tries_per_crowd / 20 {
+    try_crowd(recipe, attempt) is some(puzzle)
+      and (recipe.mode is :color or puzzle.twins != color_answer)
+  }
 }
 
 test "a seed repeats its puzzle, and another seed doesn't" {
