@@ -216,6 +216,19 @@ test "a full disk doesn't cost the page that was saved before" with scenarios {
   })
 }
 
+test "saving a puzzle again keeps its page, on a disk that only fails at a sync" with scenarios {
+  good_syncs = each(0..=8)
+  with_tool(() => {
+    expect run_command("-s 3 -n 12 -o k").exit_code == 0
+    before = saved_files()
+    main_host().edit_disk((edit disk) => { disk.syncs_before_failure = good_syncs })
+    again = run_command("-s 3 -n 12 -o k")
+    if good_syncs == 0 { expect again.exit_code == 3 }
+    if good_syncs == 8 { expect again.exit_code == 0 }  // So no sync was left out.
+    expect saved_files() == before
+  })
+}
+
 type Obstacle = free_bytes(Int) | read_only(Text) | folder(Text) | link(Text)
 
 test "a save that's refused, for either file or for want of room, changes nothing"
