@@ -564,6 +564,41 @@ test "whatever fails while a book is saved, no page lacks its answer, and a seco
   })
 }
 
+// Leaves an earlier save, whose pages have since been edited by hand. Expects a second save to keep
+// the key and every page, whatever fails in it. The files come with their pages first.
+fn expect_repeat_keeps(command: Str, files: [(Text, Text)]) {
+  (pages, (key_path, key)) = (files[..files.size - 1], files[files.size - 1])
+  for (path, svg) in pages { write_file(path, "{svg}<!-- edited -->") }
+  write_file(key_path, key)
+
+  outcome = simulate(() => run_command(command))
+  expect read_file(key_path) == key
+  for (path, svg) in pages {
+    page = read_file(path) else panic("a page was lost")
+    expect page == svg or (page == "{svg}<!-- edited -->" and outcome.exit_code != 0)
+  }
+}
+
+test "whatever fails while a puzzle is saved again, its page stays, old or new" with scenarios {
+  set_time_limit(120s)
+  recipe = Recipe { seed: 3, size: 12 }
+  with_tool(() => expect_repeat_keeps("-s 3 -n 12 -o k", [
+    ("k/twins-3-n12.svg", page_for(recipe)),
+    ("k/twins-3-n12-key.svg", key_for(recipe)),
+  ]))
+}
+
+test "whatever fails while a book is saved again, an unchanged solutions sheet keeps its pages"
+    with scenarios {
+  set_time_limit(120s)
+  files = files_for(small_book, small_book_folder)
+  unchanged = if each(true, false) { files[..3] + [files[4]] } else { [files[3], files[5]] }
+  with_tool(() => {
+    for (name, svg) in stale_files() { write_file(name, svg) }
+    expect_repeat_keeps(small_book_command, unchanged)
+  })
+}
+
 test "a book that runs out of room keeps every page that it had, each with its answer"
     with scenarios {
   set_time_limit(120s)
