@@ -23,6 +23,7 @@ The owner has settled the others, and the answers are at the end.
 15. On A4, every page, key and book is byte for byte what it was before there was A5, apart from the options on a book's sheets and the new crowds that rule 17 calls for.
 16. The options on a book's page and on its answer are the same, and give that page's own key.
 17. A black-and-white puzzle never has its twins at the same two numbers as the color puzzle with the same seed, figures and differences.
+18. Repeating a save never costs me a page whose key or solutions sheet is unchanged. If it fails or is interrupted, each such page is still there and whole, old or new.
 
 Every rule for pages and keys, here and below, holds for a book's pages and solutions too. The sizes below are those on A4, and on A5 they're reduced with the sheet. But the square millimeter that lets a difference be seen on a page is the same on either paper.
 
@@ -38,8 +39,9 @@ Every rule for pages and keys, here and below, holds for a book's pages and solu
 - A page uses at most four parts for each feature, and a page of fewer than forty figures uses at most three.
 - A black-and-white page has only black and white. Its key also has gray, to fade the figures that don't matter.
 - The key's "left" and "right" are the reader's, and not the figure's.
-- A saved file is never renamed or inspected. So one from when names gave only the seed, such as a black-and-white `twins-5.svg`, is replaced by `-s 5`.
+- A saved file is never renamed, and is only read to see whether a key or a solutions sheet is unchanged. So one from when names gave only the seed, such as a black-and-white `twins-5.svg`, is replaced by `-s 5`.
 - A page or a key that's read-only, or is a link, isn't replaced.
+- If a key or a solutions sheet has the size of the new one but can't be read, the save exits with 3, and leaves it and its pages alone.
 - Runs that save to the same folder take turns, so one may wait for another.
 - A book's puzzle is the one that its seed and options give alone, and books with different seeds share no recipe.
 - A book's page has the figures at the same size and places as the single page, and its foot says "Puzzle 2" in 6 mm type. Its options are in 3 mm type, at the right of that line and of its answer's heading.

@@ -108,7 +108,8 @@ All of these proofs are about lists of parts, shapes and puzzles, and not about 
 - The key circles the twins, rings just the impostors' mistakes, and words its notes rightly. Whether its text fits is judged by an estimate of the letters' width.
 - Neither a failure while saving nor a second run at the same time leaves a page without its own key.
 - No two puzzles share a file's name, and a save leaves every other file alone.
-- A run with no `--seed` replaces nothing. A single puzzle's save that has no room, or can't replace one of its two files, changes nothing. But a crash or a disk error just as the files are put in place can leave a key with no page, and so can a disk that only then says it's full. The same command makes the page again.
+- A run with no `--seed` replaces nothing. A single puzzle's save that has no room, or can't replace one of its two files, changes nothing.
+- When the key or solutions sheet that's there is just what the run would save, a kill, a power loss or a failing disk leaves each of its pages there and whole, old or new. Otherwise, a crash or a disk error just as the files are put in place can leave a key with no page, and so can a disk that only then says it's full. The same command makes the page again.
 - On A4, pages, keys and books are byte for byte what they were before there was A5, apart from those new crowds and the options on a book's sheets. Three pairs and two books are pinned.
 - An A5 page, key or solutions sheet is the A4 one but for its outer size. The two papers share no name, and a save on one leaves the other's files alone.
 - An A5 page of more than 66 figures is refused before anything is printed or saved. At each of those sizes, a sample page has a wink that would be too small on A5.

@@ -136,9 +136,15 @@ fn save_pair(puzzle: Puzzle, paper: Paper, folder: io.Folder) {
 
 data Sheet { name: Text, svg: Text }
 
+// A file that has the sheet's size but can't be read may be that sheet or not, so then this fails.
+fn Sheet.is_saved_in(self, folder: io.Folder) -> Bool {
+  found = folder.stat(@name) else return false
+  found.kind is :file and found.size == @svg.size and folder.read(@name) == @svg.bytes
+}
+
 // All the files are written before any earlier one is touched. Then the old pages go, the key takes
 // its place, and the pages come last, so that a run that's cut short can't leave a page with no
-// key, or with another's key.
+// key, or with another's key. If the key is unchanged, the old pages stay until they're replaced.
 //
 // Give it only a few pages. A batch that reaches 64 MiB is put in place early, before the key.
 fn save_with_key(pages: [Sheet], key: Sheet, folder: io.Folder) {
@@ -149,7 +155,9 @@ fn save_with_key(pages: [Sheet], key: Sheet, folder: io.Folder) {
     for page in pages { last.stage(folder, page.name, options, add => add(page.svg)) }
     file_changes.save_many((edit first) => {
       first.stage(folder, key.name, options, add => add(key.svg))
-      for page in pages { folder.remove(page.name) }
+      if not key.is_saved_in(folder) {
+        for page in pages { folder.remove(page.name) }
+      }
     })
   })
 }
