@@ -107,6 +107,7 @@ All of these proofs are about lists of parts, shapes and puzzles, and not about 
 - Pages and keys keep their patterns when several are pasted into one HTML document.
 - The key circles the twins, rings just the impostors' mistakes, and words its notes rightly. Whether its text fits is judged by an estimate of the letters' width.
 - Neither a failure while saving nor a second run at the same time leaves a page without its own key.
+- The paths that a save prints have the folder's own bytes, even if those aren't UTF-8.
 - No two puzzles share a file's name, and a save leaves every other file alone.
 - A run with no `--seed` replaces nothing. A single puzzle's save that has no room, or can't replace one of its two files, changes nothing.
 - When the key or solutions sheet that's there is just what the run would save, a kill, a power loss or a failing disk leaves each of its pages there and whole, old or new. Otherwise, a crash or a disk error just as the files are put in place can leave a key with no page, and so can a disk that only then says it's full. The same command makes the page again.

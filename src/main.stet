@@ -1,6 +1,7 @@
 import cli
 import file_changes
 import io
+import system
 import ./answer_key { key_page }
 import ./books { Book, BookSize, Plan, make_book }
 import ./casting
@@ -125,7 +126,12 @@ fn save(options: Options, path: Path) {
   recipe = options.recipe(options.seed else unused_seed(options, folder))
   paper = options.paper
   save_pair(casting.make_puzzle(recipe), paper, folder)
-  io.write_stdout("{path}/{page_name(recipe, paper)}\n{path}/{key_name(recipe, paper)}\n")
+  print_paths(path, [page_name(recipe, paper), key_name(recipe, paper)])
+}
+
+// A path's text has escapes for any bytes that aren't UTF-8, so this prints the bytes themselves.
+fn print_paths(folder: Path, files: [Text]) {
+  io.write_stdout(system.raw_name_bytes(files.map(file => "{folder}/{file}\n").join("")))
 }
 
 fn save_pair(puzzle: Puzzle, paper: Paper, folder: io.Folder) {
@@ -198,7 +204,7 @@ fn save_book(options: Options, size: BookSize, path: Path) {
 
   files = List.filled_by(plan.size, at => book_page_name(at + 1))
     + List.filled_by(plan.solution_sheets(), at => solutions_name(at + 1))
-  io.write_stdout(files.map(file => "{path}/{name}/{file}\n").join(""))
+  print_paths(path, files.map(file => "{name}/{file}"))
 }
 
 // Each sheet of solutions is saved as the key of the pages that it answers.
