@@ -32,6 +32,11 @@ A black-and-white puzzle never has its twins at the same two numbers as the colo
 
 It exits with 1 if it finds no fair puzzle, 2 for a wrong option, and 3 if it can't write.
 
+## Printing
+**Print at full size (100%), with no margins, on the sheet's own paper:** A4, or A5 for `--paper a5`. Turn off "fit to page". The sheets have their own white border.
+
+A difference has to change a square millimeter to be seen, and a wink on the fullest pages only just does. With margins, or on smaller paper, a browser shrinks the sheet to fit. Margins of 10 mm shrink an A4 page to 91%, which takes that wink below the square millimeter.
+
 ## Books
 With `--book P`, `-n` and `-d` each take a number, or a range from the first puzzle to the last. The puzzles are spread evenly along each range and rounded to whole numbers, with halves going to the harder side. `-b` covers the whole book. A book's seed is at most 999999999, and is random if it's left out. Puzzle k has the seed 100 × that + k, and is just the puzzle that this seed and its options give alone.
 
