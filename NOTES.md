@@ -1,9 +1,7 @@
 # Notes
 
 ## Open questions
-- May a difference on A5 be smaller than a square millimeter? The ticket for A5 sets no limit on the crowd, but A5 halves every area, so a wink changes 1.08 mm² on a page of 66, 0.89 mm² on a page of 67 and 0.57 mm² on a page of 120. Rules 2 and 9 say that every difference can be seen, so an A5 page of more than 66 figures is refused. If the bar is only meant for A4, that limit can go.
-
-The owner has settled the others, and the answers are at the end.
+None. The owner's answers to earlier ones are at the end.
 
 ## Rules that must always hold
 1. Exactly one pair of figures looks the same.
@@ -40,7 +38,7 @@ Every rule for pages and keys, here and below, holds for a book's pages and solu
 - A black-and-white page has only black and white. Its key also has gray, to fade the figures that don't matter.
 - The key's "left" and "right" are the reader's, and not the figure's.
 - A saved file is never renamed, and is only read to see whether a key or a solutions sheet is unchanged. So one from when names gave only the seed, such as a black-and-white `twins-5.svg`, is replaced by `-s 5`.
-- A page or a key that's read-only, or is a link, isn't replaced.
+- A page or a key that's read-only, or is a link, isn't replaced. But the superuser may replace one that's read-only.
 - If a key or a solutions sheet has the size of the new one but can't be read, the save exits with 3, and leaves it and its pages alone.
 - Runs that save to the same folder take turns, so one may wait for another.
 - A book's puzzle is the one that its seed and options give alone, and books with different seeds share no recipe.
@@ -58,7 +56,8 @@ Every rule for pages and keys, here and below, holds for a book's pages and solu
 - The "closest" impostors are all the near matches of the twins.
 - A page has 12 to 120 figures, and forty by default.
 - A near match has 1 to 5 differences.
-- A difference can be seen if a square millimeter in all changes on A4, by 0.1 or more in the Oklab color space. The smallest is a wink on a page of 120, which only just meets that.
+- A difference can be seen if a square millimeter in all changes, by 0.1 or more in the Oklab color space. That holds for pages on either paper, printed at full size. The smallest is a wink on an A4 page of 120 or an A5 page of 66, which only just meets it, so an A5 page of more than 66 figures is refused.
+- Keys, solutions and a book's contents are exempt from the square millimeter.
 - A seed alone doesn't name a puzzle. `--key` trusts the options that it's given, and names them at the key's foot, so with one left out it prints another puzzle's key.
 - The key's numbers may be as small as 1 mm. On a key of 120 they're about 1.2 mm.
 - The notes count on Georgia or Times to fit on the paper.
