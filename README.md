@@ -87,7 +87,6 @@ A *recipe* is a puzzle's seed and options, apart from the paper. An *impostor* i
 - In black and white, figures that differ only in color show the same parts, and a figure's shapes are filled only with black or white.
 - The list of impostors has all of the twins' near matches, and nobody else.
 - The list of an impostor's mistakes has all of its differences from the twins, and nothing else. Each gives the part that the impostor shows, and the part that both twins show instead.
-- A black-and-white puzzle's twins are never at the same two places as those of the color puzzle with the same seed, figures and differences.
 - Each puzzle in a book gets the seed, figures and differences that "Books" describes. None has fewer figures or more differences than the one before it.
 - Books with different seeds share no recipe.
 - Each puzzle in a book is assigned to just one solutions sheet, in order and three to a sheet.
@@ -95,6 +94,7 @@ A *recipe* is a puzzle's seed and options, apart from the paper. An *impostor* i
 **Checked on every run,** by a check that's proved to refuse any puzzle that breaks one of these rules:
 - Exactly one pair shows the same parts, and they don't have consecutive numbers.
 - The twins don't stand one above the other. The proof takes the layout code's word for which places those are. That they're the ones in adjoining rows and less than a column apart is only tested, at every crowd size.
+- In black and white, the twins aren't at the same two places as in the color puzzle with the same seed, figures and differences.
 - Every figure has a near match at exactly the chosen number of differences, and only the twins are closer.
 - The twins have three to six impostors.
 - Every figure has a near match with the same skin, and every impostor has the twins' skin.
