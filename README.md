@@ -28,8 +28,6 @@ The colors suit readers with red-green color blindness (protanopia or deuteranop
 
 A black-and-white puzzle never has its twins at the same two numbers as the color puzzle with the same seed, figures and differences. Other puzzles with one seed, such as `-n 40` and `-n 41`, may resemble each other, so use a new seed if that matters.
 
-**Keep the key of a black-and-white page that you printed earlier.** Those that had their color puzzle's answer, such as `-s 1 -n 20 -b`, now have new crowds, in books too. Such a page needs the key or the solutions that were made with it. `--key` gives the new crowd's, and saving again replaces the old files.
-
 It exits with 1 if it finds no fair puzzle, 2 for a wrong option, and 3 if it can't write.
 
 ## Printing
@@ -65,6 +63,9 @@ A range that gets easier, a range without `--book`, and `--key` with `--book` ar
 Names get `-a5` after the other options, as in `twins-5-n15-d3-b-a5.svg`, `twins-5-n15-d3-b-a5-key.svg` and the folder `twins-7-book4-n12-40-d3-1-a5`, whose files keep their names. So a save on one paper never replaces one on the other.
 
 **An A5 page has at most 66 figures.** With more, a wink would change less than a square millimeter, which is too little to see. Printing or saving such a page, or saving a book that has one, is refused with exit 2. `--key` and a book's contents work for any crowd.
+
+## Pages that you printed earlier
+**Keep the key or the solutions that were made with an older page.** Two kinds of puzzle have been given new crowds, in books too: those whose twins stood one above the other, such as `-s 21`, and black-and-white ones that had their color puzzle's answer, such as `-s 1 -n 20 -b`. For those, `--key` gives the new crowd's key, and saving again replaces the old files.
 
 ## How it works
 A figure has one part for each of 22 features, six of which are colors. Earflaps cover the earrings, dark glasses the eyes, a high scarf the mouth, and a tall parcel the coat's fastening.
