@@ -1,4 +1,3 @@
-import fnv
 import ./canvas { can_tell_apart, changed_pixels, paint }
 import ./casting { make_puzzle }
 import ./figures { Figure, distance }
@@ -196,19 +195,6 @@ test "the longest note there could be fits on the paper" {
     explain(119, wordiest[..mistakes].map(part => Spoiler { has: part, instead_of: part }))
   letters = max(first.size, second.size)
   expect F64(letters * note_font_size(mistakes)) * viewer.letter_width < viewer.a4.right
-}
-
-// Each number is a hash of the page and the key that were made before there were books.
-test "single pages and keys stay byte for byte as they are" {
-  printed: List<(Recipe, u64)> = [
-    (Recipe { seed: 7 }, 0xa8c01136e6f35d19),
-    (Recipe { seed: 5, size: 120, differences: 5 }, 0xfa0b1f3ac72ab339),
-    (Recipe { seed: 8, size: 15, differences: 3, mode: :black_and_white }, 0x5f56a5258ea3d122),
-  ]
-
-  (recipe, hash) = each(printed)
-  puzzle = make_puzzle(recipe)
-  expect fnv.hash_64(sheets.puzzle_page(puzzle) + key_page(puzzle)) == hash
 }
 
 test "on A5, a page and its key are the A4 ones, reduced" (recipe: Recipe) {

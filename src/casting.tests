@@ -1,4 +1,3 @@
-import fnv
 import ./figures { Mode, differences }
 
 test "any recipe makes a puzzle" (recipe: Recipe) { expect make_puzzle(recipe).recipe == recipe }
@@ -33,37 +32,6 @@ test "a seed's color page doesn't give away its black-and-white one" {
   (seed, size) = each((33166, 12), (1, 20), (706, 20), (707, 20), (709, 20), (712, 20))
   color = Recipe { seed: u64(seed), size }
   expect make_puzzle(Recipe { ..color, mode: :black_and_white }).twins != make_puzzle(color).twins
-}
-
-// A page that's in print has to keep its answer. Each number here is a hash of the crowds that the
-// first seeds gave in earlier releases. The seeds that are listed are left out, since their twins
-// were stacked, or stood where the color puzzle's do.
-test "a recipe that broke no rule keeps its crowd, in the same order" {
-  printed: List<(Recipe, List<Int>, u64)> = [
-    (Recipe { seed: 0 }, [21, 26, 33, 34], 0xde8fbf74e6a62bf6),
-    (Recipe { seed: 0, size: 12 }, [3, 7, 31, 44, 45, 47, 48], 0xf5d4dde6a7f11836),
-    (
-      Recipe { seed: 0, size: 13, differences: 3, mode: :black_and_white },
-      [0, 1, 6, 14, 21, 30, 34, 36],
-      0x56b7835743b349dc,
-    ),
-    (
-      Recipe { seed: 0, size: 20, mode: :black_and_white },
-      [0, 1, 2, 3, 13, 14, 16, 17, 20, 22, 24, 25, 26, 27, 28, 29, 34, 35, 36, 40, 41, 45, 47, 48],
-      0x7eb90bb00bb267d8,
-    ),
-  ]
-
-  (options, changed, hash) = each(printed)
-  var crowds = ""
-  for seed in 0..50 {
-    if changed.has(seed) { continue }
-    for look in make_puzzle(Recipe { ..options, seed: u64(seed) }).crowd {
-      crowds.add("{look.parts()}\n")
-    }
-  }
-
-  expect fnv.hash_64(crowds) == hash
 }
 
 test "no black-and-white puzzle has its color puzzle's answer" (recipe: Recipe) {

@@ -128,13 +128,6 @@ fn is_legible(style: Style) -> Bool {
   style.fill == "#000000" and style.opacity == 1.0 and size_mm >= least_mm
 }
 
-// Returns a book's page or solutions without the lines that give a puzzle's options.
-pub fn without_options(sheet: Str) -> Text {
-  sheet.split('\n')
-    .filter(line => not (line.starts_with("<text ") and line.contains(">-s ")))
-    .join("\n")
-}
-
 // Returns an A4 sheet with just its outer size changed to A5's. A viewer reduces the rest to fit.
 pub fn reduced_to_a5(sheet: Str) -> Text {
   (start, some(rest)) = sheet.cut_text("width='210mm' height='297mm'") else panic("it isn't A4")

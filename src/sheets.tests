@@ -153,7 +153,7 @@ test "a book's page is the single page, with only its number and options at the 
 
   page = book_page(make_book(plan), 2)
   single = puzzle_page(make_puzzle(plan.recipe(2)))
-  expect reading.without_options(page).lines().filter(line => not line.contains(">Puzzle "))
+  expect page.lines().filter(line => not line.contains(">Puzzle ") and not line.contains(">-s "))
     == single.lines().filter(line => not line.contains(">Puzzle "))
   expect page.count(">Puzzle ") == 1 and between(page, ">Puzzle ", "<") == "2"
   expect page.count(">-s ") == 1

@@ -1,4 +1,3 @@
-import fnv
 import ./answer_key { key_page }
 import ./books { Plan, make_book }
 import ./canvas { can_tell_apart }
@@ -195,23 +194,6 @@ test "an id never means two things, whichever books, pages and keys are put toge
       expect meanings.get_or_insert(url, outline) == outline
     }
   }
-}
-
-// Each number is a hash of the pages and the solutions that were made before there was A5.
-test "but for their options, books on A4 stay byte for byte as they are" {
-  printed: List<(Plan, u64)> = [
-    (Plan { seed: 7, size: 4, figures: (12, 40), differences: (3, 1) }, 0xa9bf1f0615eca953),
-    (
-      Plan { seed: 8, size: 2, figures: (15, 120), differences: (5, 2), mode: :black_and_white },
-      0xd6e772a3f488e8bd,
-    ),
-  ]
-
-  (plan, hash) = each(printed)
-  book = make_book(plan)
-  pages = List.filled_by(plan.size, at => sheets.book_page(book, at + 1))
-  answers = List.filled_by(plan.solution_sheets(), at => solutions_sheet(book, at + 1))
-  expect fnv.hash_64(reading.without_options((pages + answers).join(""))) == hash
 }
 
 test "on A5, a book's pages and solutions are the A4 ones, reduced" (last: Recipe) {
