@@ -158,8 +158,7 @@ test "a key circles each twin alone, and its notes fit below the crowd" (recipe:
   }
 }
 
-// Ids are shared by a whole document, and a book may hold any pages and keys, even those of recipes
-// that differ in just one option.
+// A document may hold any pages and keys, even those of recipes that differ in just one option.
 test "an id never means two things, whichever sheets are put together" (a: Recipe, b: Recipe) {
   set_time_limit(120s)
   other = each(
@@ -169,14 +168,11 @@ test "an id never means two things, whichever sheets are put together" (a: Recip
     Recipe { ..a, mode: b.mode },
   )
 
-  var meanings = Map<Text, shapes.Outline>()
-  for puzzle in [make_puzzle(a), make_puzzle(other)] {
-    for sheet in [sheets.puzzle_page(puzzle), key_page(puzzle)] {
-      paths = viewer.clipping_paths(sheet)
-      expect sheet.count(" id=") == paths.size
-      for url, outline in paths { expect meanings.get_or_insert(url, outline) == outline }
-    }
-  }
+  both = [make_puzzle(a), make_puzzle(other)]
+  reading.expect_ids_to_agree(both.flat_map(puzzle => [
+    sheets.puzzle_page(puzzle),
+    key_page(puzzle),
+  ]))
 }
 
 // A ring has to show on white paper, and mustn't hide what's inside it.

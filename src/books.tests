@@ -1,3 +1,14 @@
+// Turns a drawn recipe into a book, which runs from the easiest puzzle up to one with its options.
+pub fn plan_up_to(last: Recipe, size: BookSize) -> Plan {
+  Plan {
+    seed: Int(last.seed % 1_000_000_000),
+    size,
+    figures: (12, last.size),
+    differences: (5, last.differences),
+    mode: last.mode,
+  }
+}
+
 fn Plan.recipes(self) -> List<Recipe> { List.filled_by(@size, at => @recipe(at + 1)) }
 
 test "a book's puzzles are spread along its ranges, and halves go to the harder side" {

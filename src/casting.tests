@@ -63,19 +63,20 @@ test "over many pages, the twins' parts and places are ordinary" {
   expect places.size >= 38
 }
 
-test "an impostor isn't made by changing someone's skin" {
-  puzzle = make_puzzle(Recipe { seed: u64(each(0..20)), differences: 3 })
+fn expect_no_impostor_by_skin(recipe: Recipe) {
+  puzzle = make_puzzle(recipe)
   for place in puzzle.impostors() {
     expect not differences(puzzle.crowd[puzzle.twins.0], puzzle.crowd[place]).has(:skin_color)
   }
 }
 
+test "an impostor isn't made by changing someone's skin" {
+  expect_no_impostor_by_skin(Recipe { seed: u64(each(0..20)), differences: 3 })
+}
+
 test "a chance look-alike from another family isn't an impostor by its skin" {
   (seed, size) = each((24, 24), (70, 70), (1023, 23))
-  puzzle = make_puzzle(Recipe { seed: u64(seed), size, differences: 5 })
-  for place in puzzle.impostors() {
-    expect not differences(puzzle.crowd[puzzle.twins.0], puzzle.crowd[place]).has(:skin_color)
-  }
+  expect_no_impostor_by_skin(Recipe { seed: u64(seed), size, differences: 5 })
 }
 
 test "a page uses at most four parts for a feature, or three if it's under forty" (recipe: Recipe) {

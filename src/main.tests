@@ -488,6 +488,13 @@ test "a book's page and its answer give the options for that page's key" with sc
   })
 }
 
+fn book_options_for(plan: Plan) -> Text {
+  figures = "-n {plan.figures.0}-{plan.figures.1}"
+  differences = "-d {plan.differences.0}-{plan.differences.1}"
+  mode = if plan.mode is :black_and_white { " -b" } else { "" }
+  "--book {plan.size} -s {plan.seed} {figures} {differences}{mode}"
+}
+
 // Returns the one line among these marks that reads as a command's options.
 fn options_in(marks: [Mark]) -> Text {
   found = words_in(marks).filter(line => line.starts_with("-"))
@@ -498,8 +505,7 @@ fn options_in(marks: [Mark]) -> Text {
 test "whoever has just a book's page, or its answer, can make that page's own key" (last: Recipe)
     with scenarios {
   set_time_limit(120s)
-  mode = if last.mode is :black_and_white { " -b" } else { "" }
-  book = "--book 4 -s {last.seed % 1_000_000_000} -n 12-{last.size} -d 5-{last.differences}{mode}"
+  book = book_options_for(books.plan_up_to(last, size: 4))
   with_tool(() => {
     listed = run_command(book).stdout.lines().map(line => between(line, ": ", ","))
     saved = run_command("{book} -o out").stdout

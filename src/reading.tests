@@ -128,6 +128,16 @@ fn is_legible(style: Style) -> Bool {
   style.fill == "#000000" and style.opacity == 1.0 and size_mm >= least_mm
 }
 
+// Ids are shared by a whole document, so expects each to have one meaning on all of these sheets.
+pub fn expect_ids_to_agree(sheets: [Text]) {
+  var meanings = Map<Text, shapes.Outline>()
+  for sheet in sheets {
+    paths = viewer.clipping_paths(sheet)
+    expect sheet.count(" id=") == paths.size
+    for url, outline in paths { expect meanings.get_or_insert(url, outline) == outline }
+  }
+}
+
 // Returns an A4 sheet with just its outer size changed to A5's. A viewer reduces the rest to fit.
 pub fn reduced_to_a5(sheet: Str) -> Text {
   (start, some(rest)) = sheet.cut_text("width='210mm' height='297mm'") else panic("it isn't A4")

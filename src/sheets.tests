@@ -1,4 +1,4 @@
-import ./books { Plan, make_book }
+import ./books { Plan, make_book, plan_up_to }
 import ./canvas { can_tell_apart }
 import ./casting { make_puzzle }
 import ./reading {
@@ -143,14 +143,7 @@ test "a book's page is the single page, with only its number and options at the 
   recipe: Recipe,
 ) {
   set_time_limit(120s)
-  plan = Plan {
-    seed: Int(recipe.seed % 1_000_000_000),
-    size: 2,
-    figures: (12, recipe.size),
-    differences: (5, recipe.differences),
-    mode: recipe.mode,
-  }
-
+  plan = plan_up_to(recipe, size: 2)
   page = book_page(make_book(plan), 2)
   single = puzzle_page(make_puzzle(plan.recipe(2)))
   expect page.lines().filter(line => not line.contains(">Puzzle ") and not line.contains(">-s "))

@@ -1,5 +1,5 @@
 import ./answer_key { key_page }
-import ./books { Plan, make_book }
+import ./books { Plan, make_book, plan_up_to }
 import ./canvas { can_tell_apart }
 import ./figures { Mode }
 import ./parts { Feature }
@@ -10,17 +10,6 @@ import ./reading {
 }
 import ./viewer { Bounds, Mark, Style, a4, marks_on, units_per_mm }
 import ./casting
-
-// A book of four, which ends with any puzzle.
-fn book_up_to(last: Recipe) -> Book {
-  make_book(Plan {
-    seed: Int(last.seed % 1_000_000_000),
-    size: 4,
-    figures: (12, last.size),
-    differences: (5, last.differences),
-    mode: last.mode,
-  })
-}
 
 // Returns how a figure is painted, wherever it stands and without its number.
 fn picture(figure: [Mark]) -> List<Mark> {
@@ -56,7 +45,7 @@ fn expect_true_answer(marks: [Mark], book: Book, puzzle_number: Int) {
 
 test "each answer has its page's twins, and its key's impostors, rings and notes" (last: Recipe) {
   set_time_limit(120s)
-  book = book_up_to(last)
+  book = make_book(plan_up_to(last, size: 4))
   (full, rest) = (answers_on(solutions_sheet(book, 1)), answers_on(solutions_sheet(book, 2)))
   expect full.size == 3 and rest.size == 1
   for at, marks in full + rest { expect_true_answer(marks, book, at + 1) }
@@ -121,7 +110,7 @@ fn expect_clear_sheet(sheet: Str) {
 
 test "on any sheet, figures and type are large enough, and nothing collides" (last: Recipe) {
   set_time_limit(120s)
-  book = book_up_to(last)
+  book = make_book(plan_up_to(last, size: 4))
   for sheet in 1..=2 { expect_clear_sheet(solutions_sheet(book, sheet)) }
 }
 
@@ -188,17 +177,12 @@ test "an id never means two things, whichever books, pages and keys are put toge
     }
   }
 
-  var meanings = Map<Text, shapes.Outline>()
-  for sheet in printed {
-    for url, outline in viewer.clipping_paths(sheet) {
-      expect meanings.get_or_insert(url, outline) == outline
-    }
-  }
+  reading.expect_ids_to_agree(printed)
 }
 
 test "on A5, a book's pages and solutions are the A4 ones, reduced" (last: Recipe) {
   set_time_limit(120s)
-  book = book_up_to(last)
+  book = make_book(plan_up_to(last, size: 4))
   for page in 1..=4 {
     if book.plan.recipe(page).size > Paper.a5.max_figures { continue }
     expect sheets.book_page(book, page, :a5) == reduced_to_a5(sheets.book_page(book, page, :a4))

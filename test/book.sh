@@ -3,15 +3,10 @@
 # compares the answer with the solutions', the contents' and that of the key for the page's options.
 # It starts in an empty folder.
 set -e
+. "$(dirname "$0")/solve.sh"
 
 options='--book 99 --seed 999999999 --figures 120 --differences 5-1'
 book=out/twins-999999999-book99-n120-d5-1
-
-# Prints the numbers of every figure that's drawn just like an earlier one, and of that one.
-solve() {
-  grep -A 1 "class='figure'" "$1" | grep '^<g stroke-width' |
-    awk '$0 in seen { print seen[$0] " and " NR } { seen[$0] = NR }'
-}
 
 "$PROGRAM" $options > contents
 "$PROGRAM" $options --out out > listed

@@ -2,14 +2,9 @@
 # Runs the built program, $PROGRAM, at the ends of its ranges, solves each page from its SVG alone,
 # and compares the answer with the key's. It starts in an empty folder.
 set -e
+. "$(dirname "$0")/solve.sh"
 
 seed=18446744073709551615
-
-# Prints a sentence for every figure that's drawn just like an earlier one.
-solve() {
-  grep -A 1 "class='figure'" "$1" | grep '^<g stroke-width' |
-    awk '$0 in seen { print "The twins are " seen[$0] " and " NR "." } { seen[$0] = NR }'
-}
 
 for figures in 12 120; do
   for differences in 1 5; do
@@ -23,7 +18,7 @@ for figures in 12 120; do
       if [ -n "$mode" ]; then stem="$stem-b"; fi
       cmp page.svg "$stem.svg"
       test "$(grep -c "class='figure'" page.svg)" -eq $figures
-      test "$(solve page.svg)" = "$(grep -o 'The twins are [^<]*' "$stem-key.svg")"
+      test "The twins are $(solve page.svg)." = "$(grep -o 'The twins are [^<]*' "$stem-key.svg")"
       test "$(solve page.svg | wc -l)" -eq 1
     done
   done
