@@ -60,7 +60,7 @@ fn spoilers_at(puzzle: Puzzle, place: Int) -> List<Spoiler> {
 
 const note_height = 46
 
-pub fn key_page(puzzle: Puzzle, paper: Paper = :a4) -> Text {
+pub fn key_page(puzzle: Puzzle, paper: Paper) -> Text {
   (first, second) = puzzle.twins
   impostors = puzzle.impostors()
 

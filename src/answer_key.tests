@@ -36,10 +36,10 @@ test "the key shows the page's crowd, and marks the twins and whoever is closest
   }
 
   puzzle = make_puzzle(recipe)
-  key = key_page(puzzle)
+  key = key_page(puzzle, :a4)
   expect tags_pair_up(key)
 
-  on_page = figures_on(sheets.puzzle_page(puzzle))
+  on_page = figures_on(sheets.puzzle_page(puzzle, :a4))
   on_key = figures_on(key)
   expect on_key.size == on_page.size
 
@@ -109,7 +109,7 @@ fn parts_named(list: Str) -> List<Part> {
 
 test "each note on a key names the impostor's own parts, and then the twins'" (recipe: Recipe) {
   puzzle = make_puzzle(recipe)
-  key = key_page(puzzle)
+  key = key_page(puzzle, :a4)
   twin = puzzle.crowd[puzzle.twins.1]
   expect key.count(">Number ") == puzzle.impostors().size
   for place in puzzle.impostors() {
@@ -123,7 +123,7 @@ test "each note on a key names the impostor's own parts, and then the twins'" (r
 test "a key rings and lights up each impostor's mistakes, and nothing else" (recipe: Recipe) {
   puzzle = make_puzzle(recipe)
   twin = puzzle.crowd[puzzle.twins.1]
-  printed = figure_marks(marks_on(key_page(puzzle)))
+  printed = figure_marks(marks_on(key_page(puzzle, :a4)))
   for place, look in puzzle.crowd {
     mistakes = parts_unlike(look, twin)
     is_impostor = mistakes.size == recipe.differences
@@ -147,7 +147,7 @@ test "a key rings and lights up each impostor's mistakes, and nothing else" (rec
 
 test "a key circles each twin alone, and its notes fit below the crowd" (recipe: Recipe) {
   puzzle = make_puzzle(recipe)
-  marks = marks_on(key_page(puzzle))
+  marks = marks_on(key_page(puzzle, :a4))
   expect_nothing_hidden(marks)
 
   circles = marks.filter(mark => mark.style.classes.has("twin"))
@@ -170,8 +170,8 @@ test "an id never means two things, whichever sheets are put together" (a: Recip
 
   both = [make_puzzle(a), make_puzzle(other)]
   reading.expect_ids_to_agree(both.flat_map(puzzle => [
-    sheets.puzzle_page(puzzle),
-    key_page(puzzle),
+    sheets.puzzle_page(puzzle, :a4),
+    key_page(puzzle, :a4),
   ]))
 }
 

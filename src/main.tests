@@ -13,9 +13,9 @@ fn with_tool(scene: fn()) {
 
 fn saved_files() -> Map<Text, List<u8>> { main_host().edit_disk((edit disk) => disk.files) }
 
-fn page_for(recipe: Recipe) -> Text { puzzle_page(casting.make_puzzle(recipe)) }
+fn page_for(recipe: Recipe) -> Text { puzzle_page(casting.make_puzzle(recipe), :a4) }
 
-fn key_for(recipe: Recipe) -> Text { key_page(casting.make_puzzle(recipe)) }
+fn key_for(recipe: Recipe) -> Text { key_page(casting.make_puzzle(recipe), :a4) }
 
 test "the options choose the page" with scenarios {
   with_tool(() => {
@@ -144,8 +144,8 @@ test "a folder keeps every puzzle that's saved in it, even at once" (a: Recipe, 
     for at, recipe in recipes {
       [page, key] = runs[at].stdout.lines() else panic("two names weren't printed")
       puzzle = casting.make_puzzle(recipe)
-      expect read_file(page) == puzzle_page(puzzle)
-      expect read_file(key) == key_page(puzzle)
+      expect read_file(page) == puzzle_page(puzzle, :a4)
+      expect read_file(key) == key_page(puzzle, :a4)
     }
   })
 }

@@ -12,11 +12,11 @@ import ./shapes { Color, Pen, Shape, line, patch }
 
 pub const middle = body.left + body.width / 2
 
-pub fn puzzle_page(puzzle: Puzzle, paper: Paper = :a4) -> Text {
+pub fn puzzle_page(puzzle: Puzzle, paper: Paper) -> Text {
   page_with_foot(puzzle, recipe_foot(puzzle.recipe), paper)
 }
 
-pub fn book_page(book: Book, puzzle_number: Int, paper: Paper = :a4) -> Text {
+pub fn book_page(book: Book, puzzle_number: Int, paper: Paper) -> Text {
   puzzle = book.puzzle(puzzle_number)
   foot: Html = """
     <text x='{middle}' y='1158' font-size='24' font-weight='bold'>Puzzle {puzzle_number}</text>

@@ -10,7 +10,7 @@ import ./viewer { marks_on }
 test "the page numbers every figure, and draws only the twins alike" {
   recipe = Recipe { seed: 3, size: each(12, 40, 57), differences: each(1, 4), mode: each(Mode.all) }
   puzzle = make_puzzle(recipe)
-  page = puzzle_page(puzzle)
+  page = puzzle_page(puzzle, :a4)
   expect tags_pair_up(page)
   expect page.contains(">Only two of these {recipe.size} gift bearers ")
 
@@ -26,7 +26,7 @@ test "the page numbers every figure, and draws only the twins alike" {
 
 test "a viewer paints each figure's portrait, with every pattern clipped" (recipe: Recipe) {
   puzzle = make_puzzle(recipe)
-  printed = figure_marks(marks_on(puzzle_page(puzzle)))
+  printed = figure_marks(marks_on(puzzle_page(puzzle, :a4)))
   expect printed.size == recipe.size
   for place, marks in printed {
     expect shapes_of(marks) == portrait(puzzle.crowd[place], recipe.mode)
@@ -35,9 +35,9 @@ test "a viewer paints each figure's portrait, with every pattern clipped" (recip
 }
 
 test "a page keeps its patterns when it follows another in one document" {
-  first = puzzle_page(make_puzzle(Recipe { seed: 1, size: 12, mode: :black_and_white }))
+  first = puzzle_page(make_puzzle(Recipe { seed: 1, size: 12, mode: :black_and_white }), :a4)
   puzzle = make_puzzle(Recipe { seed: 2, size: 12, mode: :black_and_white })
-  for place, marks in figure_marks(marks_on(puzzle_page(puzzle), after: first)) {
+  for place, marks in figure_marks(marks_on(puzzle_page(puzzle, :a4), after: first)) {
     expect shapes_of(marks) == portrait(puzzle.crowd[place], :black_and_white)
   }
 }
@@ -45,7 +45,7 @@ test "a page keeps its patterns when it follows another in one document" {
 test "on a page of any size, each figure is uncovered, large enough and above its number" {
   set_time_limit(120s)
   size = each(12..=120)
-  marks = marks_on(puzzle_page(make_puzzle(Recipe { seed: 3, size })))
+  marks = marks_on(puzzle_page(make_puzzle(Recipe { seed: 3, size }), :a4))
   expect_nothing_hidden(marks)
 
   printed = figure_marks(marks)
@@ -96,7 +96,7 @@ fn Standing.is_right_above(self, upper: Int, lower: Int) -> Bool {
 test "on a page of any size, the stacked figures are just those that a reader sees that way" {
   set_time_limit(120s)
   size = each(12..=120)
-  standing = Standing.new(puzzle_page(make_puzzle(Recipe { seed: 3, size })))
+  standing = Standing.new(puzzle_page(make_puzzle(Recipe { seed: 3, size }), :a4))
   places = layout.arrange(size, body)
   for j in 0..size {
     for i in 0..j {
@@ -106,7 +106,7 @@ test "on a page of any size, the stacked figures are just those that a reader se
 }
 
 test "no page shows its twins side by side, or one above the other" (recipe: Recipe) {
-  page = puzzle_page(make_puzzle(recipe))
+  page = puzzle_page(make_puzzle(recipe), :a4)
   printed = figures_on(page)
   standing = Standing.new(page)
   for j, figure in printed {
@@ -119,7 +119,7 @@ test "no page shows its twins side by side, or one above the other" (recipe: Rec
 }
 
 test "the sky has the color that the pixel tests allow for, and lines show against it" {
-  marks = marks_on(puzzle_page(make_puzzle(Recipe { seed: 3 })))
+  marks = marks_on(puzzle_page(make_puzzle(Recipe { seed: 3 }), :a4))
   backdrop = marks.filter(mark => {
     mark.form is :shape(_) and mark.style.classes == [] and mark.style.stroke == "none"
   })
@@ -131,7 +131,7 @@ test "the sky has the color that the pixel tests allow for, and lines show again
 
 test "a black-and-white page has no color, and no gray" {
   mode = each(Mode.all)
-  page = puzzle_page(make_puzzle(Recipe { seed: u64(each(0..5)), mode }))
+  page = puzzle_page(make_puzzle(Recipe { seed: u64(each(0..5)), mode }), :a4)
   expect is_black_and_white(page) == (mode is :black_and_white)
   expect not page.contains("opacity")
 }
@@ -144,8 +144,8 @@ test "a book's page is the single page, with only its number and options at the 
 ) {
   set_time_limit(120s)
   plan = plan_up_to(recipe, size: 2)
-  page = book_page(make_book(plan), 2)
-  single = puzzle_page(make_puzzle(plan.recipe(2)))
+  page = book_page(make_book(plan), 2, :a4)
+  single = puzzle_page(make_puzzle(plan.recipe(2)), :a4)
   expect page.lines().filter(line => not line.contains(">Puzzle ") and not line.contains(">-s "))
     == single.lines().filter(line => not line.contains(">Puzzle "))
   expect page.count(">Puzzle ") == 1 and between(page, ">Puzzle ", "<") == "2"
@@ -155,7 +155,7 @@ test "a book's page is the single page, with only its number and options at the 
 test "a book's page has a large number and small options, clear of a crowd of any size" {
   set_time_limit(120s)
   size = each(12..=120)
-  marks = marks_on(book_page(make_book(Plan { seed: 3, size: 2, figures: (12, size) }), 2))
+  marks = marks_on(book_page(make_book(Plan { seed: 3, size: 2, figures: (12, size) }), 2, :a4))
   expect_nothing_hidden(marks)
 
   foot = marks.last_items(2)

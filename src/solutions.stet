@@ -33,7 +33,7 @@ const font_size = 12
 const circle_reach = whole_figure.y_radius + circle_thickness / 2 - whole_figure.y
 const circle_height = 2 * whole_figure.y_radius + circle_thickness
 
-pub fn solutions_sheet(book: Book, sheet: Int, paper: Paper = :a4) -> Text {
+pub fn solutions_sheet(book: Book, sheet: Int, paper: Paper) -> Text {
   answered = book.plan.answered_on(sheet)
 
   // These figures aren't drawn in a page's order, so their ids can't be those of any page.

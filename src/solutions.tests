@@ -20,8 +20,8 @@ fn picture(figure: [Mark]) -> List<Mark> {
 }
 
 fn expect_true_answer(marks: [Mark], book: Book, puzzle_number: Int) {
-  twins = twins_on(sheets.book_page(book, puzzle_number))
-  key = marks_on(key_page(casting.make_puzzle(book.plan.recipe(puzzle_number))))
+  twins = twins_on(sheets.book_page(book, puzzle_number, :a4))
+  key = marks_on(key_page(casting.make_puzzle(book.plan.recipe(puzzle_number)), :a4))
 
   // The key's notes come between its last figure's number and its foot.
   key_words = words_in(key.filter(mark => not mark.style.classes.has("figure")))
@@ -46,7 +46,8 @@ fn expect_true_answer(marks: [Mark], book: Book, puzzle_number: Int) {
 test "each answer has its page's twins, and its key's impostors, rings and notes" (last: Recipe) {
   set_time_limit(120s)
   book = make_book(plan_up_to(last, size: 4))
-  (full, rest) = (answers_on(solutions_sheet(book, 1)), answers_on(solutions_sheet(book, 2)))
+  (full, rest) =
+    (answers_on(solutions_sheet(book, 1, :a4)), answers_on(solutions_sheet(book, 2, :a4)))
   expect full.size == 3 and rest.size == 1
   for at, marks in full + rest { expect_true_answer(marks, book, at + 1) }
 }
@@ -111,13 +112,13 @@ fn expect_clear_sheet(sheet: Str) {
 test "on any sheet, figures and type are large enough, and nothing collides" (last: Recipe) {
   set_time_limit(120s)
   book = make_book(plan_up_to(last, size: 4))
-  for sheet in 1..=2 { expect_clear_sheet(solutions_sheet(book, sheet)) }
+  for sheet in 1..=2 { expect_clear_sheet(solutions_sheet(book, sheet, :a4)) }
 }
 
 test "a sheet has room for three answers with six impostors of five differences" {
   plan = Plan { seed: 295, size: 3, figures: (24, 24), differences: (5, 5), mode: :black_and_white }
   book = make_book(plan)
-  sheet = solutions_sheet(book, 1)
+  sheet = solutions_sheet(book, 1, :a4)
   expect sheet.count(">Number ") == 3 * 6
   expect_clear_sheet(sheet)
   for at, marks in answers_on(sheet) { expect_true_answer(marks, book, at + 1) }
@@ -127,13 +128,13 @@ test "the longest options fit beside an answer's heading, and beside a page's nu
   book =
     make_book(Plan { seed: books.max_seed, size: 12, figures: (120, 120), mode: :black_and_white })
 
-  sheet = solutions_sheet(book, 4)
+  sheet = solutions_sheet(book, 4, :a4)
   expect_clear_sheet(sheet)
 
   // No puzzle's number or twins could be longer than these.
   for (marks, longest) in [
     (answers_on(sheet)[2][..2], "Puzzle 99: the twins are 118 and 120."),
-    (marks_on(sheets.book_page(book, 12)).last_items(2), "Puzzle 99"),
+    (marks_on(sheets.book_page(book, 12, :a4)).last_items(2), "Puzzle 99"),
   ] {
     :words(_, x, y) = marks[0].form else panic("there's no heading")
     heading = Mark { ..marks[0], form: :words(longest, x, y) }
@@ -154,7 +155,7 @@ test "the longest note there could be fits between the margins" {
 
 test "solutions are in color just when their book is, and rings show against the sky" {
   mode = each(Mode.all)
-  sheet = solutions_sheet(make_book(Plan { seed: 7, size: 2, mode }), 1)
+  sheet = solutions_sheet(make_book(Plan { seed: 7, size: 2, mode }), 1, :a4)
   expect is_black_and_white(sheet) == (mode is :black_and_white)
   expect can_tell_apart(:marker, sheets.sky_color)
 }
@@ -171,9 +172,12 @@ test "an id never means two things, whichever books, pages and keys are put toge
 
   var printed = List<Text>()
   for book in plans.map(each_plan => make_book(each_plan)) {
-    for sheet in 1..=book.plan.solution_sheets() { printed.push(solutions_sheet(book, sheet)) }
+    for sheet in 1..=book.plan.solution_sheets() { printed.push(solutions_sheet(book, sheet, :a4)) }
     for puzzle_number in 1..=book.plan.size {
-      printed.extend([sheets.book_page(book, puzzle_number), key_page(book.puzzle(puzzle_number))])
+      printed.extend([
+        sheets.book_page(book, puzzle_number, :a4),
+        key_page(book.puzzle(puzzle_number), :a4),
+      ])
     }
   }
 
