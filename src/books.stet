@@ -1,7 +1,7 @@
 // A book: a run of puzzles from easy to hard, which are numbered from 1.
 import ./casting
 import ./figures { Mode }
-import ./puzzles { CrowdSize, Differences, Puzzle, Recipe }
+import ./puzzles { CrowdSize, Differences, Puzzle, Recipe, default_differences, default_figures }
 
 pub const max_seed = 999_999_999
 
@@ -12,8 +12,8 @@ type BookSeed = Int where 0 <= it <= max_seed
 pub data Plan {
   seed: BookSeed,
   size: BookSize,
-  figures: (CrowdSize, CrowdSize) = (40, 40),
-  differences: (Differences, Differences) = (1, 1),
+  figures: (CrowdSize, CrowdSize) = (default_figures, default_figures),
+  differences: (Differences, Differences) = (default_differences, default_differences),
   mode: Mode = :color,
 } where figures.0 <= figures.1, differences.0 >= differences.1
 

@@ -12,8 +12,13 @@ import ./sheets { book_page, puzzle_page }
 import ./solutions { solutions_sheet }
 import ./spans { Span }
 
-type FigureSpan = Span where it.is_within(12, 120), "must be 12 to 120"
-type DifferenceSpan = Span where it.is_within(1, 5), "must be 1 to 5"
+// The help and a `where`'s message can't name a constant, so they spell out these limits, and also
+// `books.max_seed` and `Paper.a5.max_figures`. A test holds their words to those sources.
+type FigureSpan = Span
+  where it.is_within(puzzles.min_figures, puzzles.max_figures), "must be 12 to 120"
+
+type DifferenceSpan = Span
+  where it.is_within(puzzles.min_differences, puzzles.max_differences), "must be 1 to 5"
 
 // Makes an SVG page of gift bearers, only two of whom are exactly alike.
 //
@@ -29,9 +34,9 @@ data Options {
   // the puzzle's or the book's number, which is random if it's left out
   seed: u64?,
   // how many gift bearers there are (12 to 120)
-  figures: FigureSpan = Span { first: 40 },
+  figures: FigureSpan = Span { first: puzzles.default_figures },
   // how many details set a figure apart from its near match (1 to 5)
-  differences: DifferenceSpan = Span { first: 1 },
+  differences: DifferenceSpan = Span { first: puzzles.default_differences },
   // draw line art, in which no difference depends on color
   black_and_white: Bool,
   // save the page and its key, or the book, in this folder, and print their names

@@ -416,6 +416,23 @@ test "a wrong book or range is refused, with the reason" with scenarios {
   with_tool(() => expect_refusal(arguments + out, reason))
 }
 
+test "the help and the refusals spell out the limits that the program really has" with scenarios {
+  figures = "{puzzles.min_figures} to {puzzles.max_figures}"
+  differences = "{puzzles.min_differences} to {puzzles.max_differences}"
+  (seed, on_a5) = (books.max_seed, Paper.a5.max_figures)
+  with_tool(() => {
+    help = run_command("--help").stdout.replace("\n", " ")
+    expect help.contains("({figures}) ({puzzles.default_figures} by default)")
+    expect help.contains("({differences}) ({puzzles.default_differences} by default)")
+    expect help.contains("the seed is at most {seed}.") and help.contains("at most {on_a5} figures")
+
+    expect_refusal("-n {puzzles.max_figures + 1}", "must be {figures} (see --help)")
+    expect_refusal("-d {puzzles.max_differences + 1}", "must be {differences} (see --help)")
+    expect_refusal("--book 2 -s {seed + 1}", "must be at most {seed} (see --help)")
+    expect_refusal("-n {on_a5 + 1} --paper a5", "must be at most {on_a5},")
+  })
+}
+
 test "the help shows how to ask for a book" with scenarios {
   with_tool(() => {
     expect run_command("--help").stdout.contains("--book 5 -s 7 -n 12-40 -d 3-1")

@@ -4,13 +4,21 @@ import ./figures { Figure, Look, Mode, distance }
 import ./layout
 import ./parts { Part }
 
-pub type CrowdSize = Int where 12 <= it <= 120
-pub type Differences = Int where 1 <= it <= 5
+pub const min_figures = 12
+pub const max_figures = 120
+pub const default_figures = 40
+
+pub const min_differences = 1
+pub const max_differences = 5
+pub const default_differences = 1
+
+pub type CrowdSize = Int where min_figures <= it <= max_figures
+pub type Differences = Int where min_differences <= it <= max_differences
 
 pub data Recipe {
   seed: u64,
-  size: CrowdSize = 40,
-  differences: Differences = 1,
+  size: CrowdSize = default_figures,
+  differences: Differences = default_differences,
   mode: Mode = :color,
 }
 
