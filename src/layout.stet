@@ -9,22 +9,27 @@ const cell_height = art.height + 22
 
 pub data Area { left: Int, top: Int, width: Int, height: Int }
 
+pub fn Area.right(self) -> Int { @left + @width }
+
+pub fn Area.bottom(self) -> Int { @top + @height }
+
 // What's left of a sheet between its heading and its footer.
 pub const body = Area { left: 40, top: 134, width: 760, height: 1000 }
 
-pub data Layout {
-  scale: F64,
+pub type Layout {
+  pub readonly scale: F64,
   step_across: Int,  // From one column to the next.
   step_down: Int,    // From one row to the next.
-  row_tops: List<Int>,
-  corners: List<(Int, Int)>,  // The top left of each figure, in reading order.
+  pub readonly row_tops: List<Int>,
+  pub readonly corners: List<(Int, Int)>,  // The top left of each figure, in reading order.
 }
 
-// Returns the SVG transform from a figure's own units to its place.
-pub fn Layout.transform(self, place: Int) -> Text {
-  (x, y) = @corners[place]
-  "translate({x} {y}) scale({@scale})"
+// Returns the SVG transform from a figure's own units to a place with this top left corner.
+pub fn transform_to(corner: (Int, Int), scale: F64) -> Text {
+  "translate({corner.0} {corner.1}) scale({scale})"
 }
+
+pub fn Layout.transform(self, place: Int) -> Text { transform_to(@corners[place], @scale) }
 
 // Whether two figures are in adjoining rows, and less than a column apart. So the half step beside
 // a short row counts, and a true diagonal doesn't.

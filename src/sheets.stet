@@ -4,7 +4,7 @@ import markup
 import ./art
 import ./books { Book }
 import ./figures { Mode }
-import ./layout { Area, Layout, body }
+import ./layout { Layout, body }
 import ./papers { Paper }
 import ./portraits { portrait }
 import ./puzzles { Puzzle, Recipe }
@@ -12,15 +12,24 @@ import ./shapes { Color, Pen, Shape, line, patch }
 
 pub const middle = body.left + body.width / 2
 
+// The baselines of the line below the body. A book's page has larger type there, so it sits lower.
+const foot_baseline = body.bottom() + 20
+const book_foot_baseline = body.bottom() + 24
+
+// A book's options are centered in this much of the body's right end. It holds the longest options,
+// and is clear of the longest heading that an answer can have.
+const options_width = 168
+
 pub fn puzzle_page(puzzle: Puzzle, paper: Paper) -> Text {
   page_with_foot(puzzle, recipe_foot(puzzle.recipe), paper)
 }
 
 pub fn book_page(book: Book, puzzle_number: Int, paper: Paper) -> Text {
   puzzle = book.puzzle(puzzle_number)
+  y = book_foot_baseline
   foot: Html = """
-    <text x='{middle}' y='1158' font-size='24' font-weight='bold'>Puzzle {puzzle_number}</text>
-    {options_label(puzzle.recipe, baseline: 1158)}
+    <text x='{middle}' y='{y}' font-size='24' font-weight='bold'>Puzzle {puzzle_number}</text>
+    {options_label(puzzle.recipe, baseline: y)}
     """
   page_with_foot(puzzle, foot, paper)
 }
@@ -29,7 +38,8 @@ fn page_with_foot(puzzle: Puzzle, foot: Html, paper: Paper) -> Text {
   require puzzle.recipe.size <= paper.max_figures
 
   places = layout.arrange(puzzle.recipe.size, body)
-  var pen = pen_for(puzzle.recipe), content: List<Html> = [snow(places, body, puzzle.recipe.mode)]
+  var pen = pen_for(puzzle.recipe)
+  var content: List<Html> = [snow(places.row_tops, places.scale, puzzle.recipe.mode)]
   for place, figure in draw_crowd(puzzle, edit pen) {
     content.push(numbered(figure, places, place))
   }
@@ -61,15 +71,15 @@ pub fn numbered(figure: Html, places: Layout, place: Int) -> Html {
 pub const sky_color = Color.haze
 
 // A sky with a bank of snow for each row to stand on. Line art is clearer with nothing behind it.
-pub fn snow(places: Layout, area: Area, mode: Mode) -> Html {
+pub fn snow(row_tops: [Int], scale: F64, mode: Mode) -> Html {
   if mode is :black_and_white { return "" }
 
-  depth = F64(art.height - 22) * places.scale
-  wave = area.width / 8
+  depth = F64(art.height - 22) * scale
+  wave = body.width / 8
   drifts = "q{-wave / 2} -9 {-wave} 0" + " t{-wave} 0".repeat(7)
   var skies = List<Html>()
-  for top in places.row_tops {
-    edge = "M{area.left} {top + 8} q0 -12 12 -12 h{area.width - 24} q12 0 12 12"
+  for top in row_tops {
+    edge = "M{body.left} {top + 8} q0 -12 12 -12 h{body.width - 24} q12 0 12 12"
     skies.push("<path d='{edge} v{(depth - 8.0).round()} {drifts} Z' fill='{sky_color.hex}'/>\n")
   }
 
@@ -99,7 +109,7 @@ pub fn sheet(mode: Mode, title: Str, content: Html, take pen: Pen, paper: Paper)
 pub fn subtitle(words: Str) -> Html { "<text x='{middle}' y='114' font-size='18'>{words}</text>" }
 
 pub fn recipe_foot(recipe: Recipe) -> Html {
-  "<text x='{middle}' y='1154' font-size='11'>{describe(recipe)}</text>"
+  "<text x='{middle}' y='{foot_baseline}' font-size='11'>{describe(recipe)}</text>"
 }
 
 // Gives all that's needed to make the puzzle again.
@@ -115,9 +125,10 @@ pub fn options_for(recipe: Recipe) -> Text {
   "-s {recipe.seed} -n {recipe.size} -d {recipe.differences}{mode}"
 }
 
-// Puts them in 3 mm type, in the room to the right of the longest heading that an answer can have.
+// Gives a book's puzzle's options in 3 mm type, at the right end of a line.
 pub fn options_label(recipe: Recipe, baseline: Int) -> Html {
-  "<text x='716' y='{baseline}' font-size='12'>{options_for(recipe)}</text>"
+  x = body.right() - options_width / 2
+  "<text x='{x}' y='{baseline}' font-size='12'>{options_for(recipe)}</text>"
 }
 
 fn bunting() -> List<Shape> {

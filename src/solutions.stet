@@ -5,7 +5,7 @@ import markup
 import ./answer_key { circle_thickness, notes_title }
 import ./art { whole_figure }
 import ./books { Book }
-import ./layout { Layout, body }
+import ./layout { body }
 import ./papers { Paper }
 import ./portraits { portrait }
 import ./puzzles { Puzzle }
@@ -71,19 +71,14 @@ fn lineup(puzzle: Puzzle, top: Int, bottom: Int, edit pen: Pen) -> Html {
   step = body.width / shown.size
   left = body.left + (step - art.width * percent / 100) / 2
   row_top = top + (circle_reach * percent).ceil_div(100)
-  row = Layout {
-    scale: F64(percent) / 100.0,
-    step_across: step,
-    step_down: answer_height,
-    row_tops: [row_top],
-    corners: List.filled_by(shown.size, at => (left + at * step, row_top)),
-  }
+  scale = F64(percent) / 100.0
 
   var figures = List<Html>(), circles = List<Html>()
   for at, place in shown {
+    transform = layout.transform_to((left + at * step, row_top), scale)
     var figure = pen.draw(portrait(puzzle.crowd[place], mode))
     if at < 2 {
-      circles.push(answer_key.twin_circle(row.transform(at), mode))
+      circles.push(answer_key.twin_circle(transform, mode))
     } else {
       figure = answer_key.spotlight(figure, puzzle, place, edit pen)
     }
@@ -91,12 +86,10 @@ fn lineup(puzzle: Puzzle, top: Int, bottom: Int, edit pen: Pen) -> Html {
     // The number is outside the transform, so that it doesn't shrink with its figure.
     x = body.left + at * step + step / 2
     caption: Html = "<text x='{x}' y='{bottom - 1}' font-size='13'>{number(place)}</text>"
-    figures.push(
-      "<g class='figure'><g transform='{row.transform(at)}'>\n{figure}\n</g>{caption}</g>\n"
-    )
+    figures.push("<g class='figure'><g transform='{transform}'>\n{figure}\n</g>{caption}</g>\n")
   }
 
-  "{sheets.snow(row, body, mode)}{circles}{figures}"
+  "{sheets.snow([row_top], scale, mode)}{circles}{figures}"
 }
 
 fn notes(puzzle: Puzzle, top: Int) -> Html {
