@@ -5,73 +5,12 @@ import system
 import ./answer_key { key_page }
 import ./books { Book, BookSize, Plan, make_book }
 import ./casting
-import ./figures { Mode }
+import ./command_line { Options }
 import ./papers { Paper }
 import ./puzzles { Puzzle, Recipe }
 import ./sheets { book_page, puzzle_page }
 import ./solutions { solutions_sheet }
 import ./spans { Span }
-
-// The help and a `where`'s message can't name a constant, so they spell out these limits, and also
-// `books.max_seed` and `Paper.a5.max_figures`. A test holds their words to those sources.
-type FigureSpan = Span
-  where it.is_within(puzzles.min_figures, puzzles.max_figures), "must be 12 to 120"
-
-type DifferenceSpan = Span
-  where it.is_within(puzzles.min_differences, puzzles.max_differences), "must be 1 to 5"
-
-// Makes an SVG page of gift bearers, only two of whom are exactly alike.
-//
-// With --book it makes a whole book, from easy to hard, as in: --book 5 -s 7 -n 12-40 -d 3-1
-// Then -n and -d may each be a range, from the first puzzle to the last, and the seed is at most
-// 999999999. It lists each puzzle's options and twins, or with --out it saves the pages and their
-// solutions, in a folder of the book's own.
-//
-// With --paper a5, each sheet is the A4 one, reduced to 148 by 210 mm, and saved names get -a5.
-// An A5 page has at most 66 figures, so that every difference can be seen.
-//
-data Options {
-  // the puzzle's or the book's number, which is random if it's left out
-  seed: u64?,
-  // how many gift bearers there are (12 to 120)
-  figures: FigureSpan = Span { first: puzzles.default_figures },
-  // how many details set a figure apart from its near match (1 to 5)
-  differences: DifferenceSpan = Span { first: puzzles.default_differences },
-  // draw line art, in which no difference depends on color
-  black_and_white: Bool,
-  // save the page and its key, or the book, in this folder, and print their names
-  out: cli.File?,
-  // print the key in place of the page
-  key: Bool,
-  // make a book of this many puzzles
-  book: BookSize?,
-  // the size of the sheets: a4 or a5
-  paper: Paper = :a4,
-}
-  where not key or book is none, "a book has solutions in place of keys, so leave out --key",
-    not key or seed is not none, "--key needs the --seed that's at the foot of the page",
-    not key or out is none, "--out already saves the key, so leave out --key",
-    book is not none or not figures.is_range(), "a range of --figures needs --book",
-    book is not none or not differences.is_range(), "a range of --differences needs --book",
-    figures.ends().0 <= figures.ends().1, "a book can't get easier, so --figures can't fall",
-    differences.ends().0 >= differences.ends().1,
-    "a book can't get easier, so --differences can't rise",
-    book is none or seed is none or (seed is some(number) and number <= books.max_seed),
-    "a book's --seed must be at most 999999999",
-    // A key or a book's contents can be printed for any crowd, since neither is a page to solve.
-    key or (book is not none and out is none) or figures.ends().1 <= paper.max_figures,
-    "on a5, --figures must be at most 66, or some differences would be too small to see"
-
-Options is cli.Cli {
-  seed as "-s --seed",
-  figures as "-n --figures N[-N]",
-  differences as "-d --differences N[-N]",
-  black_and_white as "-b --black-and-white",
-  out as "-o --out FOLDER",
-  key as "-k --key",
-  book as "--book P",
-  paper as "--paper SIZE"
-}
 
 // A number that the program picks is kept short, so that it's easy to copy from a printed page.
 const random_seeds = 1_000_000
@@ -87,24 +26,6 @@ fn unused_seed(options: Options, folder: io.Folder) -> u64 {
   }
 
   recipe.seed
-}
-
-fn Options.mode(self) -> Mode {
-  if @black_and_white { :black_and_white } else { :color }
-}
-
-fn Options.recipe(self, seed: u64) -> Recipe {
-  Recipe { seed, size: @figures.first, differences: @differences.first, mode: @mode() }
-}
-
-fn Options.plan(self, size: BookSize, seed: u64) -> Plan {
-  Plan {
-    seed: Int(seed),
-    size,
-    figures: @figures.ends(),
-    differences: @differences.ends(),
-    mode: @mode(),
-  }
 }
 
 // Gives the seed and each option that isn't the default, so that no two pages share a name.
@@ -229,7 +150,7 @@ fn contents(book: Book) -> Text {
   for number in 1..=book.plan.size {
     puzzle = book.puzzle(number)
     twins = "{sheets.number(puzzle.twins.0)} and {sheets.number(puzzle.twins.1)}"
-    lines.add("Puzzle {number}: {sheets.options_for(puzzle.recipe)}, twins {twins}\n")
+    lines.add("Puzzle {number}: {command_line.options_for(puzzle.recipe)}, twins {twins}\n")
   }
 
   lines

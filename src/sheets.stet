@@ -3,6 +3,7 @@ import fnv
 import markup
 import ./art
 import ./books { Book }
+import ./command_line { options_for }
 import ./figures { Mode }
 import ./layout { Layout, body }
 import ./papers { Paper }
@@ -117,12 +118,6 @@ pub fn describe(recipe: Recipe) -> Text {
   differences = recipe.differences.with_noun("difference", "differences")
   mode = recipe.mode.name.replace("_", " ")
   "Puzzle {recipe.seed} · {recipe.size} figures · near matches have {differences} · {mode}"
-}
-
-// The command's options that make this puzzle alone, or with --key its key.
-pub fn options_for(recipe: Recipe) -> Text {
-  mode = if recipe.mode is :black_and_white { " -b" } else { "" }
-  "-s {recipe.seed} -n {recipe.size} -d {recipe.differences}{mode}"
 }
 
 // Gives a book's puzzle's options in 3 mm type, at the right end of a line.

@@ -1,6 +1,8 @@
 import ./answer_key { key_page }
 import ./books { Plan, make_book, plan_up_to }
 import ./canvas { can_tell_apart }
+import ./casting
+import ./command_line
 import ./figures { Mode }
 import ./parts { Feature }
 import ./puzzles { Recipe }
@@ -9,7 +11,6 @@ import ./reading {
   words_in,
 }
 import ./viewer { Bounds, Mark, Style, a4, marks_on, units_per_mm }
-import ./casting
 
 // Returns how a figure is painted, wherever it stands and without its number.
 fn picture(figure: [Mark]) -> List<Mark> {
@@ -30,7 +31,7 @@ fn expect_true_answer(marks: [Mark], book: Book, puzzle_number: Int) {
   shown = twins + impostors
   heading: List<Text> = [
     "Puzzle {puzzle_number}: the twins are {twins[0]} and {twins[1]}.",
-    sheets.options_for(book.plan.recipe(puzzle_number)),
+    command_line.options_for(book.plan.recipe(puzzle_number)),
   ]
   expect words_in(marks) == heading + shown.map(caption => "{caption}") + key_notes
 
