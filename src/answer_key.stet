@@ -1,13 +1,14 @@
 // The key: the same crowd, with the twins circled and each impostor's mistakes ringed and named.
 import markup
 import ./art
+import ./crowds { number }
 import ./figures { Look, Mode, differences }
 import ./layout { body }
 import ./papers { Paper }
 import ./parts { Feature, Part }
 import ./puzzles { Puzzle }
 import ./shapes { Color, Pen }
-import ./sheets { middle, number }
+import ./sheets { middle }
 
 // An impostor has one part where the twins have another.
 data Spoiler { has: Part, instead_of: Part }
@@ -68,13 +69,13 @@ pub fn key_page(puzzle: Puzzle, paper: Paper) -> Text {
   crowd_height = body.height - note_height * (impostors.size + 1)
   scale = (F64(crowd_height) / F64(body.height)).to_fixed(3)
   shrink = "translate({middle} {body.top}) scale({scale}) translate({-middle} {-body.top})"
-  var pen = sheets.pen_for(puzzle.recipe)
+  var pen = crowds.pen_for(puzzle.recipe)
   crowd: Html = "<g transform='{shrink}'>\n{marked_crowd(puzzle, edit pen)}</g>\n"
 
   answer = sheets.subtitle("The twins are {number(first)} and {number(second)}.")
   content = [crowd, notes(puzzle, top: body.top + crowd_height)]
   foot = sheets.recipe_foot(puzzle.recipe)
-  sheets.sheet(puzzle.recipe.mode, "The Answer", "{answer}\n{content}\n{foot}", pen, paper)
+  sheets.framed(puzzle.recipe.mode, "The Answer", "{answer}\n{content}\n{foot}", pen, paper)
 }
 
 fn marked_crowd(puzzle: Puzzle, edit pen: Pen) -> Html {
@@ -82,7 +83,7 @@ fn marked_crowd(puzzle: Puzzle, edit pen: Pen) -> Html {
   impostors = puzzle.impostors()
   places = layout.arrange(puzzle.recipe.size, body)
   var crowd = List<Html>(), circles = List<Html>()
-  for place, drawing in sheets.draw_crowd(puzzle, edit pen) {
+  for place, drawing in crowds.draw_crowd(puzzle, edit pen) {
     var figure = drawing
     if place == puzzle.twins.0 or place == puzzle.twins.1 {
       circles.push(twin_circle(places.transform(place), mode))
@@ -92,7 +93,7 @@ fn marked_crowd(puzzle: Puzzle, edit pen: Pen) -> Html {
       figure = "<g opacity='0.18'>{figure}</g>"
     }
 
-    crowd.push(sheets.numbered(figure, places, place))
+    crowd.push(crowds.numbered(figure, places, place))
   }
 
   // The circles go behind the crowd, where they can't hide a detail or a number.

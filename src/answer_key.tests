@@ -1,6 +1,7 @@
 import ./canvas { can_tell_apart, changed_pixels, paint }
 import ./casting { make_puzzle }
 import ./figures { Figure, distance }
+import ./pages { puzzle_page }
 import ./portraits { portrait }
 import ./puzzles { Recipe }
 import ./reading {
@@ -39,7 +40,7 @@ test "the key shows the page's crowd, and marks the twins and whoever is closest
   key = key_page(puzzle, :a4)
   expect tags_pair_up(key)
 
-  on_page = figures_on(sheets.puzzle_page(puzzle, :a4))
+  on_page = figures_on(puzzle_page(puzzle, :a4))
   on_key = figures_on(key)
   expect on_key.size == on_page.size
 
@@ -170,7 +171,7 @@ test "an id never means two things, whichever sheets are put together" (a: Recip
 
   both = [make_puzzle(a), make_puzzle(other)]
   reading.expect_ids_to_agree(both.flat_map(puzzle => [
-    sheets.puzzle_page(puzzle, :a4),
+    puzzle_page(puzzle, :a4),
     key_page(puzzle, :a4),
   ]))
 }
@@ -197,6 +198,6 @@ test "on A5, a page and its key are the A4 ones, reduced" (recipe: Recipe) {
   puzzle = make_puzzle(recipe)
   expect key_page(puzzle, :a5) == reduced_to_a5(key_page(puzzle, :a4))
   if recipe.size <= Paper.a5.max_figures {
-    expect sheets.puzzle_page(puzzle, :a5) == reduced_to_a5(sheets.puzzle_page(puzzle, :a4))
+    expect puzzle_page(puzzle, :a5) == reduced_to_a5(puzzle_page(puzzle, :a4))
   }
 }

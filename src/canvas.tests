@@ -1,8 +1,8 @@
 // A small, slow painter, so that tests can judge a drawing by its pixels. A pixel is one unit.
 import math { tau }
 import ./art { height, width }
+import ./crowds { sky_color }
 import ./shapes { Color, Outline, Shape, line_width }
-import ./sheets { sky_color }
 import ./sight { Sight }
 
 // A pixel is none where nothing was painted.

@@ -6,9 +6,10 @@ import ./answer_key { key_page }
 import ./books { Book, BookSize, Plan, make_book }
 import ./casting
 import ./command_line { Options }
+import ./crowds
+import ./pages { book_page, puzzle_page }
 import ./papers { Paper }
 import ./puzzles { Puzzle, Recipe }
-import ./sheets { book_page, puzzle_page }
 import ./solutions { solutions_sheet }
 import ./spans { Span }
 
@@ -149,7 +150,7 @@ fn contents(book: Book) -> Text {
   var lines = ""
   for number in 1..=book.plan.size {
     puzzle = book.puzzle(number)
-    twins = "{sheets.number(puzzle.twins.0)} and {sheets.number(puzzle.twins.1)}"
+    twins = "{crowds.number(puzzle.twins.0)} and {crowds.number(puzzle.twins.1)}"
     lines.add("Puzzle {number}: {command_line.options_for(puzzle.recipe)}, twins {twins}\n")
   }
 

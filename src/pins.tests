@@ -4,8 +4,8 @@ import fnv
 import ./answer_key { key_page }
 import ./books { Plan, make_book }
 import ./casting { make_puzzle }
+import ./pages { book_page, puzzle_page }
 import ./puzzles { Recipe }
-import ./sheets { book_page, puzzle_page }
 import ./solutions { solutions_sheet }
 
 // Each hash covers the parts that show in the crowds of seeds 0 to 49, however they're drawn.

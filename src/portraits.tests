@@ -1,10 +1,10 @@
 import ./canvas { can_tell_apart, changed_pixels, noticeable_pixels, paint }
 import ./casting { make_puzzle }
 import ./figures { Figure, distance }
+import ./pages { puzzle_page }
 import ./papers { Paper }
 import ./puzzles { Recipe }
 import ./reading { smallest_unit_mm }
-import ./sheets
 import ./sight { Sight }
 
 test "a black-and-white figure is only black and white" (worn: List<Part>) {
@@ -111,7 +111,7 @@ test "each crowd that's too large for A5 has a wink that couldn't be seen there"
   expect puzzle.crowd.any(look => look.shows(:open_eyes))
 
   awake = Figure.wearing(winker.parts() + [Part.open_eyes]).look(mode)
-  pixel_mm = reading.figure_unit_mm(sheets.puzzle_page(puzzle, :a4)) * 148.0 / 210.0
+  pixel_mm = reading.figure_unit_mm(puzzle_page(puzzle, :a4)) * 148.0 / 210.0
   (winking, open) = (paint(portrait(winker, mode)), paint(portrait(awake, mode)))
   expect distance(winker, awake) == 1 and noticeable_square_mm(winking, open, pixel_mm) < 1.0
 }

@@ -3,7 +3,7 @@ import ./art
 import ./shapes { Color, Shape, line_width }
 import ./viewer { Bounds, Mark, Style, a4, units_per_mm }
 
-// No page draws its figures smaller than this, as sheets.tests checks.
+// No page draws its figures smaller than this, as pages.tests checks.
 pub const smallest_scale = 0.48
 
 // Nor does any page, on either paper, print one unit of a figure smaller than this.

@@ -5,12 +5,13 @@ import markup
 import ./answer_key { circle_thickness, notes_title }
 import ./art { whole_figure }
 import ./books { Book }
+import ./crowds { number }
 import ./layout { body }
 import ./papers { Paper }
 import ./portraits { portrait }
 import ./puzzles { Puzzle }
 import ./shapes { Pen }
-import ./sheets { middle, number }
+import ./sheets { middle }
 
 // Three answers fill the sheet below its title.
 const first_top = 98
@@ -44,7 +45,7 @@ pub fn solutions_sheet(book: Book, sheet: Int, paper: Paper) -> Text {
     answers.push(answer(book.puzzle(puzzle_number), puzzle_number, top, edit pen))
   }
 
-  sheets.sheet(book.plan.mode, "Solutions", "{answers}", pen, paper)
+  sheets.framed(book.plan.mode, "Solutions", "{answers}", pen, paper)
 }
 
 fn answer(puzzle: Puzzle, puzzle_number: Int, top: Int, edit pen: Pen) -> Html {
@@ -89,7 +90,7 @@ fn lineup(puzzle: Puzzle, top: Int, bottom: Int, edit pen: Pen) -> Html {
     figures.push("<g class='figure'><g transform='{transform}'>\n{figure}\n</g>{caption}</g>\n")
   }
 
-  "{sheets.snow([row_top], scale, mode)}{circles}{figures}"
+  "{crowds.snow([row_top], scale, mode)}{circles}{figures}"
 }
 
 fn notes(puzzle: Puzzle, top: Int) -> Html {

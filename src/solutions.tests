@@ -4,6 +4,7 @@ import ./canvas { can_tell_apart }
 import ./casting
 import ./command_line
 import ./figures { Mode }
+import ./pages { book_page }
 import ./parts { Feature }
 import ./puzzles { Recipe }
 import ./reading {
@@ -21,7 +22,7 @@ fn picture(figure: [Mark]) -> List<Mark> {
 }
 
 fn expect_true_answer(marks: [Mark], book: Book, puzzle_number: Int) {
-  twins = twins_on(sheets.book_page(book, puzzle_number, :a4))
+  twins = twins_on(book_page(book, puzzle_number, :a4))
   key = marks_on(key_page(casting.make_puzzle(book.plan.recipe(puzzle_number)), :a4))
 
   // The key's notes come between its last figure's number and its foot.
@@ -135,7 +136,7 @@ test "the longest options fit beside an answer's heading, and beside a page's nu
   // No puzzle's number or twins could be longer than these.
   for (marks, longest) in [
     (answers_on(sheet)[2][..2], "Puzzle 99: the twins are 118 and 120."),
-    (marks_on(sheets.book_page(book, 12, :a4)).last_items(2), "Puzzle 99"),
+    (marks_on(book_page(book, 12, :a4)).last_items(2), "Puzzle 99"),
   ] {
     :words(_, x, y) = marks[0].form else panic("there's no heading")
     heading = Mark { ..marks[0], form: :words(longest, x, y) }
@@ -158,7 +159,7 @@ test "solutions are in color just when their book is, and rings show against the
   mode = each(Mode.all)
   sheet = solutions_sheet(make_book(Plan { seed: 7, size: 2, mode }), 1, :a4)
   expect is_black_and_white(sheet) == (mode is :black_and_white)
-  expect can_tell_apart(:marker, sheets.sky_color)
+  expect can_tell_apart(:marker, crowds.sky_color)
 }
 
 test "an id never means two things, whichever books, pages and keys are put together" {
@@ -176,7 +177,7 @@ test "an id never means two things, whichever books, pages and keys are put toge
     for sheet in 1..=book.plan.solution_sheets() { printed.push(solutions_sheet(book, sheet, :a4)) }
     for puzzle_number in 1..=book.plan.size {
       printed.extend([
-        sheets.book_page(book, puzzle_number, :a4),
+        book_page(book, puzzle_number, :a4),
         key_page(book.puzzle(puzzle_number), :a4),
       ])
     }
@@ -190,7 +191,7 @@ test "on A5, a book's pages and solutions are the A4 ones, reduced" (last: Recip
   book = make_book(plan_up_to(last, size: 4))
   for page in 1..=4 {
     if book.plan.recipe(page).size > Paper.a5.max_figures { continue }
-    expect sheets.book_page(book, page, :a5) == reduced_to_a5(sheets.book_page(book, page, :a4))
+    expect book_page(book, page, :a5) == reduced_to_a5(book_page(book, page, :a4))
   }
 
   for sheet in 1..=2 {
