@@ -1,32 +1,18 @@
+import ./art
 import ./canvas { can_tell_apart, changed_pixels, paint }
 import ./casting { make_puzzle }
-import ./figures { Figure, distance }
+import ./figures { Figure, Look, Mode, distance }
 import ./pages { puzzle_page }
+import ./parts { Feature, Part }
 import ./portraits { portrait }
 import ./puzzles { Recipe }
 import ./reading {
   between, box_of, expect_nothing_hidden, figure_marks, figures_on, is_black_and_white, shapes_of,
   reduced_to_a5, tags_pair_up,
 }
+import ./shapes { Color }
+import ./spoilers { Spoiler, explain, spoilers_at }
 import ./viewer { marks_on }
-
-fn explanation(impostor: [Part], twin: [Part], mode: Mode = :color) -> (Text, Text) {
-  explain(4, spoilers(Figure.wearing(impostor).look(mode), Figure.wearing(twin).look(mode)))
-}
-
-test "a note names the impostor's parts, and then the twins'" {
-  expect explanation([:skates], [:boots]) == ("Number 5 has skates,", "but the twins have boots.")
-  expect explanation([:blue_coat, :wink, :crown], [])
-    == (
-      "Number 5 has a crown, a wink and a blue coat,",
-      "but the twins have a top hat, open eyes and a red coat.",
-    )
-}
-
-test "a note never names a covered detail, or a color that isn't printed" {
-  expect explanation([:dark_glasses, :wink, :blue_coat], [], :black_and_white)
-    == ("Number 5 has dark glasses,", "but the twins have no glasses.")
-}
 
 test "the key shows the page's crowd, and marks the twins and whoever is closest to them" {
   recipe = Recipe {

@@ -2,16 +2,17 @@
 // twins and their impostors, and the key's notes.
 import fnv
 import markup
-import ./answer_key { circle_thickness, notes_title }
-import ./art { whole_figure }
+import ./art
 import ./books { Book }
 import ./crowds { number }
 import ./layout { body }
+import ./markings { circle_height, circle_reach, spotlight, twin_circle }
 import ./papers { Paper }
 import ./portraits { portrait }
 import ./puzzles { Puzzle }
 import ./shapes { Pen }
 import ./sheets { middle }
+import ./spoilers { note_lines, notes_title }
 
 // Three answers fill the sheet below its title.
 const first_top = 98
@@ -21,6 +22,7 @@ const answer_height = 354
 // just enough for their size on a page of 120, so none of these can grow.
 const heading_height = 26
 const line_height = 14
+const note_height = 2 * line_height
 const notes_title_height = 20
 const gap_below = 8
 
@@ -29,10 +31,6 @@ const max_lineup_height = 184
 
 // Type is at least 3 mm on A4, and the longest note has no room for more.
 const font_size = 12
-
-// How far a twin's circle reaches above its figure, and how high it is, in the figure's units.
-const circle_reach = whole_figure.y_radius + circle_thickness / 2 - whole_figure.y
-const circle_height = 2 * whole_figure.y_radius + circle_thickness
 
 pub fn solutions_sheet(book: Book, sheet: Int, paper: Paper) -> Text {
   answered = book.plan.answered_on(sheet)
@@ -51,7 +49,7 @@ pub fn solutions_sheet(book: Book, sheet: Int, paper: Paper) -> Text {
 fn answer(puzzle: Puzzle, puzzle_number: Int, top: Int, edit pen: Pen) -> Html {
   (first, second) = puzzle.twins
   heading = "Puzzle {puzzle_number}: the twins are {number(first)} and {number(second)}."
-  notes_height = notes_title_height + 2 * line_height * puzzle.impostors().size
+  notes_height = notes_title_height + note_height * puzzle.impostors().size
   room = answer_height - heading_height - notes_height - gap_below
   notes_top = top + heading_height + min(room, max_lineup_height)
   """
@@ -59,7 +57,7 @@ fn answer(puzzle: Puzzle, puzzle_number: Int, top: Int, edit pen: Pen) -> Html {
     <text x='{middle}' y='{top + 18}' font-size='18' font-weight='bold'>{heading}</text>
     {sheets.options_label(puzzle.recipe, baseline: top + 18)}
     {lineup(puzzle, top + heading_height, notes_top, edit pen)}
-    {notes(puzzle, notes_top)}</g>
+    {notes_below_lineup(puzzle, notes_top)}</g>
 
     """
 }
@@ -79,9 +77,9 @@ fn lineup(puzzle: Puzzle, top: Int, bottom: Int, edit pen: Pen) -> Html {
     transform = layout.transform_to((left + at * step, row_top), scale)
     var figure = pen.draw(portrait(puzzle.crowd[place], mode))
     if at < 2 {
-      circles.push(answer_key.twin_circle(transform, mode))
+      circles.push(twin_circle(transform, mode))
     } else {
-      figure = answer_key.spotlight(figure, puzzle, place, edit pen)
+      figure = spotlight(figure, puzzle, place, edit pen)
     }
 
     // The number is outside the transform, so that it doesn't shrink with its figure.
@@ -93,15 +91,8 @@ fn lineup(puzzle: Puzzle, top: Int, bottom: Int, edit pen: Pen) -> Html {
   "{crowds.snow([row_top], scale, mode)}{circles}{figures}"
 }
 
-fn notes(puzzle: Puzzle, top: Int) -> Html {
-  var y = top + notes_title_height - 2
-  var lines: List<Html> = ["<text x='{middle}' y='{y}' font-weight='bold'>{notes_title}</text>\n"]
-  for place in puzzle.impostors() {
-    (mistake, correction) = answer_key.note(puzzle, place)
-    lines.push("<text x='{middle}' y='{y + line_height}'>{mistake}</text>\n")
-    y += 2 * line_height
-    lines.push("<text x='{middle}' y='{y}' font-style='italic'>{correction}</text>\n")
-  }
-
-  "{lines}"
+fn notes_below_lineup(puzzle: Puzzle, top: Int) -> Html {
+  y = top + notes_title_height - 2
+  lines = note_lines(puzzle, first_baseline: y + line_height, note_height, line_height)
+  "<text x='{middle}' y='{y}' font-weight='bold'>{notes_title}</text>\n{lines}"
 }
