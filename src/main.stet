@@ -7,11 +7,11 @@ import ./books { Book, BookSize, Plan, make_book }
 import ./casting
 import ./command_line { Options }
 import ./crowds
+import ./file_names { book_folder_name, book_page_name, key_name, page_name, solutions_name }
 import ./pages { book_page, puzzle_page }
 import ./papers { Paper }
 import ./puzzles { Puzzle, Recipe }
 import ./solutions { solutions_sheet }
-import ./spans { Span }
 
 // A number that the program picks is kept short, so that it's easy to copy from a printed page.
 const random_seeds = 1_000_000
@@ -28,21 +28,6 @@ fn unused_seed(options: Options, folder: io.Folder) -> u64 {
 
   recipe.seed
 }
-
-// Gives the seed and each option that isn't the default, so that no two pages share a name.
-fn file_stem(recipe: Recipe, paper: Paper) -> Text {
-  usual = Recipe { seed: recipe.seed }
-  var stem = "twins-{recipe.seed}"
-  if recipe.size != usual.size { stem.add("-n{recipe.size}") }
-  if recipe.differences != usual.differences { stem.add("-d{recipe.differences}") }
-  if recipe.mode is :black_and_white { stem.add("-b") }
-  if paper is not :a4 { stem.add("-{paper}") }
-  stem
-}
-
-fn page_name(recipe: Recipe, paper: Paper) -> Text { "{file_stem(recipe, paper)}.svg" }
-
-fn key_name(recipe: Recipe, paper: Paper) -> Text { "{file_stem(recipe, paper)}-key.svg" }
 
 fn save(options: Options, path: Path) {
   folder = io.Folder.open_or_create(path)
@@ -95,25 +80,10 @@ fn save_with_key(pages: [Sheet], key: Sheet, folder: io.Folder) {
   })
 }
 
-// As a page's name does, this gives all that chooses the book, so that no two share a folder.
-fn book_name(plan: Plan, paper: Paper) -> Text {
-  usual = Plan { seed: plan.seed, size: plan.size }
-  var name = "twins-{plan.seed}-book{plan.size}"
-  if plan.figures != usual.figures { name.add("-n{Span.between(plan.figures)}") }
-  if plan.differences != usual.differences { name.add("-d{Span.between(plan.differences)}") }
-  if plan.mode is :black_and_white { name.add("-b") }
-  if paper is not :a4 { name.add("-{paper}") }
-  name
-}
-
-fn book_page_name(number: Int) -> Text { "puzzle-{number.zero_pad(2)}.svg" }
-
-fn solutions_name(sheet: Int) -> Text { "solutions-{sheet.zero_pad(2)}.svg" }
-
 // Picks a seed whose book isn't in the folder yet.
 fn unused_book_seed(options: Options, size: BookSize, folder: io.Folder) -> u64 {
   var seed = random_seed()
-  while folder.exists(book_name(options.plan(size, seed), options.paper)) { seed += 1 }
+  while folder.exists(book_folder_name(options.plan(size, seed), options.paper)) { seed += 1 }
   seed
 }
 
@@ -125,7 +95,7 @@ fn save_book(options: Options, size: BookSize, path: Path) {
 
   plan = options.plan(size, options.seed else unused_book_seed(options, size, shelf))
   book = make_book(plan)
-  name = book_name(plan, options.paper)
+  name = book_folder_name(plan, options.paper)
   shelf.make_folders(name)
   save_sheets(book, options.paper, shelf.subfolder(name))
 

@@ -3,7 +3,6 @@ import file_details
 import system { FakeDisk }
 import tasks
 import server/scenarios { CommandResult, main_host, read_file, run_command, write_file }
-import ./figures { Mode }
 import ./reading { answers_on, between, figures_on, reduced_to_a5, twins_on, words_in }
 import ./viewer { Mark, marks_on }
 
@@ -102,25 +101,6 @@ test "a seed's black-and-white page doesn't replace its color page" with scenari
     expect read_file("book/twins-5.svg") == page_for(Recipe { seed: 5 })
     expect read_file("book/twins-5-key.svg") == key_for(Recipe { seed: 5 })
   })
-}
-
-test "no two puzzles share a file's name, even where their numbers could run together" {
-  var names = Set<Text>()
-  for seed in [1, 11, 12, 112, 1122] {
-    for size in 12..=120 {
-      for differences in 1..=5 {
-        for mode in Mode.all {
-          recipe = Recipe { seed: u64(seed), size, differences, mode }
-          names.extend(Paper.all.flat_map(paper => [
-            page_name(recipe, paper),
-            key_name(recipe, paper),
-          ]))
-        }
-      }
-    }
-  }
-
-  expect names.size == 5 * 109 * 5 * 2 * 2 * 2
 }
 
 fn options_for(recipe: Recipe) -> Text {
@@ -556,25 +536,6 @@ test "saving a book again replaces its own files, and no others" with scenarios 
       expect_book(small_book_command, small_book, small_book_folder)
     }
   })
-}
-
-test "no two books share a folder, even where their numbers could run together" {
-  crowds: List<(Int, Int)> = [(12, 12), (12, 40), (12, 120), (40, 40), (40, 120), (120, 120)]
-  var names = Set<Text>()
-  for seed in [1, 11, 12, 112] {
-    for size in [2, 12, 21, 22] {
-      for figures in crowds {
-        for differences in [(1, 1), (2, 1), (2, 2), (5, 1), (5, 2)] {
-          for mode in Mode.all {
-            plan = Plan { seed, size, figures, differences, mode }
-            names.extend(Paper.all.map(paper => book_name(plan, paper)))
-          }
-        }
-      }
-    }
-  }
-
-  expect names.size == 4 * 4 * 6 * 5 * 2 * 2
 }
 
 test "books with no seed only get new folders, even at once" with scenarios {
