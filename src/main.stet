@@ -1,5 +1,4 @@
 import cli
-import file_changes
 import io
 import system
 import ./answer_key { key_page }
@@ -12,6 +11,7 @@ import ./pages { book_page, puzzle_page }
 import ./papers { Paper }
 import ./puzzles { Puzzle, Recipe }
 import ./solutions { solutions_sheet }
+import ./svg_files { SvgFile, save_with_answers }
 
 // A number that the program picks is kept short, so that it's easy to copy from a printed page.
 const random_seeds = 1_000_000
@@ -47,37 +47,9 @@ fn print_paths(folder: Path, files: [Text]) {
 }
 
 fn save_pair(puzzle: Puzzle, paper: Paper, folder: io.Folder) {
-  page = Sheet { name: page_name(puzzle.recipe, paper), svg: puzzle_page(puzzle, paper) }
-  key = Sheet { name: key_name(puzzle.recipe, paper), svg: key_page(puzzle, paper) }
-  save_with_key([page], key, folder)
-}
-
-data Sheet { name: Text, svg: Text }
-
-// A file that has the sheet's size but can't be read may be that sheet or not, so then this fails.
-fn Sheet.is_saved_in(self, folder: io.Folder) -> Bool {
-  found = folder.stat(@name) else return false
-  found.kind is :file and found.size == @svg.size and folder.read(@name) == @svg.bytes
-}
-
-// All the files are written before any earlier one is touched. Then the old pages go, the key takes
-// its place, and the pages come last, so that a run that's cut short can't leave a page with no
-// key, or with another's key. If the key is unchanged, the old pages stay until they're replaced.
-//
-// Give it only a few pages. A batch that reaches 64 MiB is put in place early, before the key.
-fn save_with_key(pages: [Sheet], key: Sheet, folder: io.Folder) {
-  options = file_changes.SaveOptions { mode: 0o666 }
-
-  // Each batch puts its files in place as its block ends.
-  file_changes.save_many((edit last) => {
-    for page in pages { last.stage(folder, page.name, options, add => add(page.svg)) }
-    file_changes.save_many((edit first) => {
-      first.stage(folder, key.name, options, add => add(key.svg))
-      if not key.is_saved_in(folder) {
-        for page in pages { folder.remove(page.name) }
-      }
-    })
-  })
+  page = SvgFile { name: page_name(puzzle.recipe, paper), svg: puzzle_page(puzzle, paper) }
+  key = SvgFile { name: key_name(puzzle.recipe, paper), svg: key_page(puzzle, paper) }
+  save_with_answers([page], key, folder)
 }
 
 // Picks a seed whose book isn't in the folder yet.
@@ -108,10 +80,10 @@ fn save_book(options: Options, size: BookSize, path: Path) {
 fn save_sheets(book: Book, paper: Paper, folder: io.Folder) {
   for sheet in 1..=book.plan.solution_sheets() {
     pages = book.plan.answered_on(sheet)
-      .map(number => Sheet { name: book_page_name(number), svg: book_page(book, number, paper) })
+      .map(number => SvgFile { name: book_page_name(number), svg: book_page(book, number, paper) })
 
-    key = Sheet { name: solutions_name(sheet), svg: solutions_sheet(book, sheet, paper) }
-    save_with_key(pages, key, folder)
+    key = SvgFile { name: solutions_name(sheet), svg: solutions_sheet(book, sheet, paper) }
+    save_with_answers(pages, key, folder)
   }
 }
 
