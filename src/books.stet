@@ -59,24 +59,27 @@ pub const answers_per_sheet = 3
 pub fn Plan.solution_sheets(self) -> Int { @size.ceil_div(answers_per_sheet) }
 
 // Returns the numbers of the puzzles that a sheet of solutions answers. Sheets count from 1 too.
-pub fn Plan.answered_on(self, sheet: Int) -> List<Int> {
-  require 1 <= sheet <= @solution_sheets()
+pub fn Plan.answered_on(self, sheet_number: Int) -> List<Int> {
+  require 1 <= sheet_number <= @solution_sheets()
 
   // Only the last sheet may have fewer than three, and none answers a puzzle that isn't there.
-  claim result.size == 3 or (sheet == @solution_sheets() and 1 <= result.size < 3)
-  claim every at, number in result { number == 3 * (sheet - 1) + at + 1 and number <= @size }
+  claim result.size == 3 or (sheet_number == @solution_sheets() and 1 <= result.size < 3)
+  claim every at, number in result {
+    number == 3 * (sheet_number - 1) + at + 1 and number <= @size
+  }
 
-  earlier = answers_per_sheet * (sheet - 1)
+  earlier = answers_per_sheet * (sheet_number - 1)
   List.filled_by(min(answers_per_sheet, @size - earlier), at => earlier + at + 1)
 }
 
 // Every puzzle is answered on one of the book's sheets, and nowhere else.
-pub proof fn is_answered_once(plan: Plan, number: Int, sheet: Int, at: Int) {
-  require 1 <= number <= plan.size, 1 <= sheet <= plan.solution_sheets()
+pub proof fn is_answered_once(plan: Plan, number: Int, sheet_number: Int, at: Int) {
+  require 1 <= number <= plan.size, 1 <= sheet_number <= plan.solution_sheets()
 
   claim 1 <= (number + 2) / 3 <= plan.solution_sheets()
-  claim (0 <= at < plan.answered_on(sheet).size and plan.answered_on(sheet)[at] == number)
-    == (sheet == (number + 2) / 3 and at == (number - 1) % 3)
+  claim (0 <= at < plan.answered_on(sheet_number).size
+      and plan.answered_on(sheet_number)[at] == number)
+    == (sheet_number == (number + 2) / 3 and at == (number - 1) % 3)
 }
 
 pub type Book { pub readonly plan: Plan, puzzles: List<Puzzle> }

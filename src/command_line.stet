@@ -85,6 +85,11 @@ pub fn Options.plan(self, size: BookSize, seed: u64) -> Plan {
   }
 }
 
+// A number that the program picks is kept short, so that it's easy to copy from a printed page.
+const random_seeds = 1_000_000
+
+pub fn random_seed() -> u64 { u64(Random.below(random_seeds)) }
+
 // The command's options that make this puzzle alone, or with --key its key.
 pub fn options_for(recipe: Recipe) -> Text {
   mode = if recipe.mode is :black_and_white { " -b" } else { "" }

@@ -1,9 +1,12 @@
 // These tests run the real main on a simulated machine.
-import file_details
-import system { FakeDisk }
 import tasks
 import server/scenarios { CommandResult, main_host, read_file, run_command, write_file }
+import ./books { Plan }
+import ./pages { book_page }
+import ./papers { Paper }
+import ./puzzles { Recipe }
 import ./reading { answers_on, between, figures_on, reduced_to_a5, twins_on, words_in }
+import ./solutions { solutions_sheet }
 import ./viewer { Mark, marks_on }
 
 fn with_tool(scene: fn()) {
@@ -12,9 +15,9 @@ fn with_tool(scene: fn()) {
 
 fn saved_files() -> Map<Text, List<u8>> { main_host().edit_disk((edit disk) => disk.files) }
 
-fn page_for(recipe: Recipe) -> Text { puzzle_page(casting.make_puzzle(recipe), :a4) }
+pub fn page_for(recipe: Recipe) -> Text { puzzle_page(casting.make_puzzle(recipe), :a4) }
 
-fn key_for(recipe: Recipe) -> Text { key_page(casting.make_puzzle(recipe), :a4) }
+pub fn key_for(recipe: Recipe) -> Text { key_page(casting.make_puzzle(recipe), :a4) }
 
 test "the options choose the page" with scenarios {
   with_tool(() => {
@@ -207,41 +210,6 @@ test "saving a puzzle again keeps its page, on a disk that only fails at a sync"
     if good_syncs == 8 { expect again.exit_code == 0 }  // So no sync was left out.
     expect saved_files() == before
   })
-}
-
-type Obstacle = free_bytes(Int) | read_only(Text) | folder(Text) | link(Text)
-
-test "a save that's refused, for either file or for want of room, changes nothing"
-    with Fs, Disk, FileInfo, FileControl = FakeDisk.new() {
-  recipe = Recipe { seed: 7, size: 12 }
-  (page, key) = (page_for(recipe), key_for(recipe))
-  names: List<Text> = ["twins-7-n12.svg", "twins-7-n12-key.svg"]
-  rooms = [0, 1, page.size, key.size, page.size + key.size - 1]
-  obstacles = rooms.map(room => Obstacle.free_bytes(room))
-    + names.flat_map(name => [Obstacle.read_only(name), :folder(name), :link(name)])
-
-  for name in names { Fs.files["book/{name}"] = copy "an earlier {name}".bytes }
-  match each(obstacles) {
-    :free_bytes(room) => Fs.free_bytes = room
-    :read_only(name) => file_details.chmod("book/{name}", 0o444)
-    :folder(name) => {
-      io.remove("book/{name}")
-      io.make_folders("book/{name}/inside")
-    }
-    :link(name) => {
-      io.rename("book/{name}", "book/moved.svg")
-      file_details.make_symlink("moved.svg", "book/{name}")
-    }
-  }
-
-  before = copy Fs.files
-  expect save_pair(
-    casting.make_puzzle(recipe),
-    :a4,
-    io.Folder.open_to_edit("book"),
-  ) fails io.Error { .. }
-
-  expect Fs.files == before
 }
 
 test "whatever fails while saving, a page always has its own key" with scenarios {
@@ -483,7 +451,7 @@ test "whoever has just a book's page, or its answer, can make that page's own ke
   })
 }
 
-const small_book = Plan { seed: 7, size: 4, figures: (12, 12) }
+pub const small_book = Plan { seed: 7, size: 4, figures: (12, 12) }
 const small_book_command = "--book 4 -s 7 -n 12 -o out"
 const small_book_folder = "out/twins-7-book4-n12"
 
@@ -517,7 +485,7 @@ test "books with no seed only get new folders, even at once" with scenarios {
 }
 
 // Stands for a book that an earlier release saved under the same name, with other crowds.
-fn stale_files() -> List<(Text, Text)> {
+pub fn stale_files() -> List<(Text, Text)> {
   files_for(small_book, small_book_folder).map(((name, _)) => (name, "an earlier {name}"))
 }
 
@@ -596,33 +564,6 @@ test "a book that runs out of room keeps every page that it had, each with its a
     expect stale_files().all(file => read_file(file.0) is not none)
     expect_every_page_answered()
   })
-}
-
-test "a book's file that's read-only, or is a link, isn't replaced"
-    with Fs, Disk, FileInfo, FileControl = FakeDisk.new() {
-  name = each("puzzle-01.svg", "puzzle-03.svg", "solutions-01.svg")
-  for (path, svg) in stale_files() { Fs.files[path] = copy svg.bytes }
-  if each(false, true) {
-    file_details.chmod("out/twins-7-book4-n12/{name}", 0o444)
-  } else {
-    io.remove("out/twins-7-book4-n12/{name}")
-    file_details.make_symlink("puzzle-04.svg", "out/twins-7-book4-n12/{name}")
-  }
-
-  before = copy Fs.files
-  folder = io.Folder.open_to_edit("out/twins-7-book4-n12")
-  expect save_sheets(make_book(small_book), :a4, folder) fails io.Error { .. }
-  expect Fs.files == before
-}
-
-test "a book isn't saved through a link to another book's folder"
-    with Fs, Disk, FileInfo, FileControl = FakeDisk.new() {
-  Fs.files["out/twins-8-book2/puzzle-01.svg"] = copy "another book's page".bytes
-  file_details.make_symlink("twins-8-book2", "out/twins-7-book2")
-  before = copy Fs.files
-  options = Options { seed: 7, black_and_white: false, out: none, key: false, book: 2 }
-  expect save_book(options, 2, "out") fails io.Error { .. }
-  expect Fs.files == before
 }
 
 test "two runs that save books at once don't mix their pages and solutions" with scenarios {

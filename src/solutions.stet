@@ -32,8 +32,8 @@ const max_lineup_height = 184
 // Type is at least 3 mm on A4, and the longest note has no room for more.
 const font_size = 12
 
-pub fn solutions_sheet(book: Book, sheet: Int, paper: Paper) -> Text {
-  answered = book.plan.answered_on(sheet)
+pub fn solutions_sheet(book: Book, sheet_number: Int, paper: Paper) -> Text {
+  answered = book.plan.answered_on(sheet_number)
 
   // These figures aren't drawn in a page's order, so their ids can't be those of any page.
   recipes = answered.map(puzzle_number => sheets.describe(book.puzzle(puzzle_number).recipe))

@@ -114,7 +114,7 @@ fn expect_clear_sheet(sheet: Str) {
 test "on any sheet, figures and type are large enough, and nothing collides" (last: Recipe) {
   set_time_limit(120s)
   book = make_book(plan_up_to(last, size: 4))
-  for sheet in 1..=2 { expect_clear_sheet(solutions_sheet(book, sheet, :a4)) }
+  for sheet_number in 1..=2 { expect_clear_sheet(solutions_sheet(book, sheet_number, :a4)) }
 }
 
 test "a sheet has room for three answers with six impostors of five differences" {
@@ -174,7 +174,10 @@ test "an id never means two things, whichever books, pages and keys are put toge
 
   var printed = List<Text>()
   for book in plans.map(each_plan => make_book(each_plan)) {
-    for sheet in 1..=book.plan.solution_sheets() { printed.push(solutions_sheet(book, sheet, :a4)) }
+    for sheet_number in 1..=book.plan.solution_sheets() {
+      printed.push(solutions_sheet(book, sheet_number, :a4))
+    }
+
     for puzzle_number in 1..=book.plan.size {
       printed.extend([
         book_page(book, puzzle_number, :a4),
@@ -194,7 +197,8 @@ test "on A5, a book's pages and solutions are the A4 ones, reduced" (last: Recip
     expect book_page(book, page, :a5) == reduced_to_a5(book_page(book, page, :a4))
   }
 
-  for sheet in 1..=2 {
-    expect solutions_sheet(book, sheet, :a5) == reduced_to_a5(solutions_sheet(book, sheet, :a4))
+  for sheet_number in 1..=2 {
+    expect solutions_sheet(book, sheet_number, :a5)
+      == reduced_to_a5(solutions_sheet(book, sheet_number, :a4))
   }
 }
