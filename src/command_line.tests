@@ -25,6 +25,7 @@ test "--key is refused without a seed, or with --out" with scenarios {
   with_tool(() => {
     expect_refusal("--key", "--key needs the --seed")
     expect_refusal("--seed 7 --key --out book", "leave out --key")
+    expect_refusal("-s 7 --key -o out", "leave out --key")
   })
 }
 
@@ -32,6 +33,7 @@ test "a wrong book or range is refused, with the reason" with scenarios {
   (arguments, reason) = each(
     ("--book 4 -s 7 -d 1-3", "can't get easier, so --differences"),
     ("--book 4 -n 40-12", "can't get easier, so --figures"),
+    ("--book 4 -s 7 -n 40-12", "can't get easier, so --figures"),
     ("-s 7 -n 12-40", "--figures needs --book"),
     ("-s 7 -n 40-40", "--figures needs --book"),
     ("-s 7 -d 3-1", "--differences needs --book"),
@@ -76,7 +78,8 @@ test "an A5 page of more than 66 figures is refused, alone or in a book" with sc
     "--book 2 -n 67 -o out",
     "--book 5 -n 12-67 -o out",
   )
-  with_tool(() => expect_refusal("-s 5 {pages} --paper a5", "at most {Paper.a5.max_figures},"))
+  seed = each(5, 7)
+  with_tool(() => expect_refusal("-s {seed} {pages} --paper a5", "at most {Paper.a5.max_figures},"))
 }
 
 test "the help shows how to ask for a book" with scenarios {

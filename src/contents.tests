@@ -45,6 +45,20 @@ test "the contents give the twins' numbers that are in print, in color and in bl
       "Puzzle 4: -s 704 -n 20 -d 1 -b, twins 3 and 5",
       "Puzzle 5: -s 705 -n 20 -d 1 -b, twins 9 and 20",
     ])
+    expect_lines("--book 12 -s 7 -n 20 -b", [
+      "Puzzle 1: -s 701 -n 20 -d 1 -b, twins 6 and 18",
+      "Puzzle 2: -s 702 -n 20 -d 1 -b, twins 9 and 12",
+      "Puzzle 3: -s 703 -n 20 -d 1 -b, twins 5 and 20",
+      "Puzzle 4: -s 704 -n 20 -d 1 -b, twins 3 and 5",
+      "Puzzle 5: -s 705 -n 20 -d 1 -b, twins 9 and 20",
+      "Puzzle 6: -s 706 -n 20 -d 1 -b, twins 10 and 17",
+      "Puzzle 7: -s 707 -n 20 -d 1 -b, twins 2 and 5",
+      "Puzzle 8: -s 708 -n 20 -d 1 -b, twins 1 and 12",
+      "Puzzle 9: -s 709 -n 20 -d 1 -b, twins 12 and 14",
+      "Puzzle 10: -s 710 -n 20 -d 1 -b, twins 13 and 17",
+      "Puzzle 11: -s 711 -n 20 -d 1 -b, twins 10 and 18",
+      "Puzzle 12: -s 712 -n 20 -d 1 -b, twins 1 and 16",
+    ])
   })
 }
 
@@ -56,6 +70,15 @@ test "each line of a random book's contents makes its puzzle alone" with scenari
       key = run_command("{between(line, ": ", ",")} --key").stdout
       expect key.contains(">The twins are {between(line, "twins ", ".")}.<")
     }
+  })
+}
+
+test "on A5, the contents may list a crowd that's too large for a page" with scenarios {
+  with_tool(() => {
+    expect_lines("--book 2 -s 7 -n 12-120 -b --paper a5", [
+      "Puzzle 1: -s 701 -n 12 -d 1 -b, twins 3 and 12",
+      "Puzzle 2: -s 702 -n 120 -d 1 -b, twins 7 and 73",
+    ])
   })
 }
 

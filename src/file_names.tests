@@ -1,6 +1,6 @@
-import server/scenarios { run_command }
+import server/scenarios { read_file, run_command }
 import ./main { with_tool }
-import ./running { expect_book, expect_save }
+import ./running { expect_book, expect_lines, expect_save }
 
 test "a file's name gives its seed, and each option that isn't the default" with scenarios {
   with_tool(() => {
@@ -22,6 +22,18 @@ test "a name gets -a5 after the other options, and neither paper replaces the ot
     expect_save("-s 5 --paper a4", "twins-5")
     expect_save("-s 5 -n 15 -d 3 -b", "twins-5-n15-d3-b")
     expect_save("--paper A5 -s 5 -n 15 -d 3 -b", "twins-5-n15-d3-b-a5")
+  })
+}
+
+test "a page with the largest seed and every option is saved, in folders that weren't there yet"
+    with scenarios {
+  stem = "a/b/twins-18446744073709551615-n66-d5-b-a5"
+  options = "-s 18446744073709551615 -n 66 -d 5 -b --paper a5"
+  (page, key) = ("{stem}.svg", "{stem}-key.svg")
+  with_tool(() => {
+    expect_lines("{options} -o a/b", [page, key])
+    expect read_file(page) == run_command(options).stdout
+    expect read_file(key) == run_command("{options} --key").stdout
   })
 }
 

@@ -189,11 +189,13 @@ test "runs that save on both papers at once each keep their own files" with scen
 
 // A puzzle's save that fails.
 
-test "a folder that can't be made is reported" with scenarios {
+test "a folder that can't be made is reported, and nothing is saved" with scenarios {
+  arguments = each("-n 12 --out taken", "-s 1 -o taken")
   with_tool(() => {
-    refusal = run_command("-n 12 --out taken")
+    before = saved_files()
+    refusal = run_command(arguments)
     expect refusal.exit_code == 3 and refusal.stdout == "" and refusal.stderr.contains("taken")
-    expect read_file("taken") == "a"
+    expect read_file("taken") == "a" and saved_files() == before
   })
 }
 
