@@ -1,16 +1,26 @@
 # Find the Twins
 
-Makes a page for an activity book: a crowd of cartoon gift bearers, only two of whom are exactly alike. Its key circles the twins, and rings and names what spoils the closest impostors, as in "Number 35 has skates, but the twins have boots." Both are A4 or A5 sheets in SVG.
+Find the Twins is a command that makes picture puzzles for an activity book. Each page shows a crowd of cartoon gift bearers, only two of whom are exactly alike, and every other figure has a near match. A page comes with a key, which circles the twins and says what spoils the closest impostors. You can make one puzzle or a whole book, as SVG sheets for A4 or A5 paper.
 
-    stet build -o tmp/twins
+## Making a puzzle
+Build the program with `stet build -o tmp/twins`. Then this command saves puzzle 7 and its key in a folder, and prints their paths:
 
-    tmp/twins --out book                            # saves a new page and its key, and prints their names
-    tmp/twins --seed 7 > page.svg                   # prints puzzle 7
-    tmp/twins --seed 7 --key > key.svg              # prints its key
-    tmp/twins -n 15 -d 3 --black-and-white -o book  # an easy one, to color in
-    tmp/twins --book 12 -n 12-60 -d 3-1 -o books    # a whole book, from easy to hard
-    tmp/twins --book 12 --paper a5 -o books         # a book for a folded booklet
+    $ tmp/twins --seed 7 --out puzzles
+    puzzles/twins-7.svg
+    puzzles/twins-7-key.svg
 
+Open the two files in a browser to see or print them. The page has forty figures, and the key says "The twins are 16 and 33." Its notes read like this one: "Number 18 has drop earrings, but the twins have bare ears."
+
+Here are some other things to try:
+
+    tmp/twins --out puzzles                            # saves a new puzzle, with a random seed
+    tmp/twins --seed 7 > page.svg                      # prints page 7, and saves no key
+    tmp/twins --seed 7 --key > key.svg                 # prints its key
+    tmp/twins -n 15 -d 3 --black-and-white -o puzzles  # saves an easy one, to color in
+    tmp/twins --book 12 -n 12-60 -d 3-1 -o books       # saves a whole book, from easy to hard
+    tmp/twins --book 12 --paper a5 -o books            # saves a book for a folded booklet
+
+## Options
 | Option | Meaning |
 |-|-|
 | `-s`, `--seed N` | The puzzle's number, which is random if it's left out |
@@ -28,7 +38,7 @@ The colors suit readers with red-green color blindness (protanopia or deuteranop
 
 A black-and-white puzzle never has its twins at the same two numbers as the color puzzle with the same seed, figures and differences. Other puzzles with one seed, such as `-n 40` and `-n 41`, may resemble each other, so use a new seed if that matters.
 
-It exits with 1 if it finds no fair puzzle, 2 for a wrong option, and 3 if it can't write.
+The command exits with 1 if it finds no fair puzzle, 2 for a wrong option, and 3 if it can't write.
 
 ## Printing
 **Print at full size (100%), with no margins, on the sheet's own paper:** A4, or A5 for `--paper a5`. Turn off "fit to page". The sheets have their own white border.
@@ -72,11 +82,18 @@ A figure has one part for each of 22 features, six of which are colors. Earflaps
 
 | In src/ | Job |
 |-|-|
+| main, command_line, spans | The choice of job, the options and their refusals, and ranges such as 12-40 |
 | parts, figures | The catalog, what shows on a figure, and what counts as a difference |
 | casting, puzzles | A search that proposes crowds, and the check that accepts only fair ones |
+| books, contents | Which puzzles a book has, and the list of them that's printed |
 | art, portraits, shapes | The drawing of each part, the order they're stacked in, and their SVG |
-| layout, papers, sheets, answer_key | Where the figures stand, the sizes of paper, the page and the key |
-| books, solutions, spans | Which puzzles a book has, its sheets of answers, and ranges on the command line |
+| papers, sheets | The sizes of paper, and the frame that every sheet has |
+| layout, crowds | Where the figures stand, and their drawing with numbers and snow |
+| pages, answer_key, solutions | The three kinds of sheet: a page, its key, and a book's answers |
+| spoilers, markings | The notes, circles and rings that a key and a book's answers share |
+| saving, file_names, svg_files | What `--out` saves, under which names, and in what order, so that no page is left without its answer |
+
+Run `stet prove` for the proofs, and `stet test --scripts` for the tests. Most tests are beside their module, in a .tests file, and the scripts in test/ try the built program. A new part needs its name described in src/art.tests.
 
 ## What's proved, and what's tested
 A *recipe* is a puzzle's seed and options, apart from the paper. An *impostor* is a near match of the twins.
@@ -104,25 +121,14 @@ A *recipe* is a puzzle's seed and options, apart from the paper. An *impostor* i
 All of these proofs are about lists of parts, shapes and puzzles, and not about the finished sheets. They trust src/parts.stet to say which features are colors and what covers what. Reading the command line, turning the lists into pictures and words, sizing them for the paper and saving them are only tested.
 
 **Only tested:**
-- The search finds a fair puzzle, and over many pages the twins' parts are about as common as anyone's.
-- Recipes keep the crowds that they had, apart from those whose twins stood one above the other, and black-and-white ones that had their color puzzle's answer. A sample of 157 is pinned.
-- Each difference on a page can be seen, with ordinary sight and with simulated protanopia and deuteranopia. Tests paint the figures, and expect a square millimeter to change by 0.1 in Oklab for all three, at the smallest size that a page has, which is on an A5 page of 66. Keys and solutions may draw figures smaller than that. The tests try every pair of parts, and every mix within seven groups of features that overlap, but not every whole figure.
-- Each cover hides all of its detail.
-- The key's words fit the pictures. src/art.tests gives each name a rough shape or a range of colors, which tells that part from the others for its feature. Whether a star is a good star still takes a person to judge.
-- The SVG paints just those figures, with their patterns clipped, and has no color in black-and-white mode. At every crowd size, no figure is covered or off the paper.
-- Pages and keys keep their patterns when several are pasted into one HTML document.
-- The key circles the twins, rings just the impostors' mistakes, and words its notes rightly. Whether its text fits is judged by an estimate of the letters' width.
-- Neither a failure while saving nor a second run at the same time leaves a page without its own key.
-- The paths that a save prints have the folder's own bytes, even if those aren't UTF-8.
-- No two puzzles share a file's name, and a save leaves every other file alone.
-- A run with no `--seed` replaces nothing. A single puzzle's save that has no room, or can't replace one of its two files, changes nothing.
-- When the key or solutions sheet that's there is just what the run would save, a kill, a power loss or a failing disk leaves each of its pages there and whole, old or new. Otherwise, a crash or a disk error just as the files are put in place can leave a key with no page, and so can a disk that only then says it's full. The same command makes the page again.
-- On A4, pages, keys and books are byte for byte what they were before there was A5, apart from those new crowds and the options on a book's sheets. Three pairs and two books are pinned.
-- An A5 page, key or solutions sheet is the A4 one but for its outer size. The two papers share no name, and a save on one leaves the other's files alone.
-- An A5 page of more than 66 figures is refused before anything is printed or saved. At each of those sizes, a sample page has a wink that would be too small on A5.
-- A book's page is the single page but for its foot. Its answer is under its own number, names the twins that the page shows, and has the same figures, rings and notes as its key.
-- A book's page, its answer and the contents give the same options, and those make that page's own key.
-- On an A4 solutions sheet, figures are no smaller than on a page of 120, type is 3 mm or more, and nothing collides or is cut off, even with six impostors of five differences. The letters' width is estimated here too.
-- No two books share a folder, and saving one leaves every other file alone. A kill, a power loss, a failing disk or a second run leaves no page without its answer, and the same command completes the book. A book is saved three pages and their solutions at a time, so a save that fails may have saved some of it.
+- **The search.** It finds a fair puzzle, and over many pages the twins' parts are about as common as anyone's.
+- **Seeing a difference.** Each difference on a page changes a square millimeter by 0.1 in Oklab, with ordinary sight and with simulated protanopia and deuteranopia, and each cover hides all of its detail. The tests paint figures at the smallest size that a page has, though keys and solutions may draw them smaller. They try every pair of parts, and every mix within seven groups of features that overlap, but not every whole figure.
+- **Pages.** The SVG paints just the puzzle's figures, with none covered or off the paper, and has no color in black and white. Sheets keep their patterns when several are pasted into one HTML document.
+- **Keys.** A key circles the twins, rings just the impostors' mistakes, and words its notes rightly. Each part's name fits its rough shape or color, but whether a star is a good star takes a person to judge.
+- **Books.** A book's page is the single page but for its foot. Its answer is under its own number and agrees with its key, and the options on the page, on the answer and in the contents all make that key. Solutions are large enough to read on A4, and nothing on them collides or is cut off.
+- **A5.** Each sheet is the A4 one but for its outer size, and a page of more than 66 figures is refused before anything is printed or saved.
+- **Staying the same.** src/pins.tests pins the crowds of 200 recipes, and every byte of three pages with their keys and of two books.
+- **Names.** No two puzzles, books or papers share a name. A save leaves every other file alone, and one with no `--seed` replaces nothing. The printed paths have the folder's own bytes, even if those aren't UTF-8.
+- **Saves that fail.** A kill, a power loss, a failing disk or a second run leaves no page without its answer, and the same command completes the save. If a key or a solutions sheet is unchanged, its pages stay whole, old or new. Otherwise, a crash or a disk error can leave an answer with no page. A single puzzle's save changes nothing if it finds no room as it writes, or can't replace one of its two files. A book is saved three pages at a time, so part of it may have been saved.
 
-The tests paint with src/canvas.tests, judge colors with src/sight.tests and read SVG with src/viewer.tests, so none of them tries a real browser, printer or reader. A new part needs its name described in src/art.tests.
+The tests paint with src/canvas.tests, judge colors with src/sight.tests and read SVG with src/viewer.tests, so none of them tries a real browser, printer or reader. Whether text fits is judged by an estimate of the letters' width.
