@@ -75,7 +75,7 @@ Names get `-a5` after the other options, as in `twins-5-n15-d3-b-a5.svg`, `twins
 **An A5 page has at most 66 figures.** With more, a wink would change less than a square millimeter, which is too little to see. Printing or saving such a page, or saving a book that has one, is refused with exit 2. `--key` and a book's contents work for any crowd.
 
 ## Pages that you printed earlier
-**Keep the key or the solutions that were made with an older page.** Two kinds of puzzle have been given new crowds, in books too: those whose twins stood one above the other, such as `-s 21`, and black-and-white ones that had their color puzzle's answer, such as `-s 1 -n 20 -b`. For those, `--key` gives the new crowd's key, and saving again replaces the old files.
+**Keep the key or the solutions that were made with an older page.** Two kinds of puzzle have been given new crowds: those whose twins stood one above the other, such as `-s 21`, and black-and-white ones that had their color puzzle's answer, such as `-s 1 -n 20 -b`, whether alone or in a book. For those, `--key` gives the new crowd's key, and saving again replaces the old files.
 
 ## How it works
 A figure has one part for each of 22 features, six of which are colors. Earflaps cover the earrings, dark glasses the eyes, a high scarf the mouth, and a tall parcel the coat's fastening.
